@@ -1,0 +1,84 @@
+fn steps_of(line: Str) -> List<Step> { parse(line).steps }
+
+test "the spec's tag" {
+  rise = Ramp { increment: 1, interval: 720, first_wait: 720, target: 21 }
+  settle = Hold { length: 2880, until: :stable(Stability { period: 2880 }) }
+  expect steps_of("18C until SG<1.020; +1/12h to 21; hold stable 48h; drop 2") == [
+    Step { temperature: 18, work: :hold(Hold { until: :below(1.020) }) },
+    Step { temperature: 18, work: :ramp(rise) },
+    Step { temperature: 21, work: :hold(settle) },
+    Step { temperature: 2, work: :hold(Hold {}) },
+  ]
+}
+
+test "a step's options" {
+  strict = Stability { period: 1440, tolerance: 0.0005, max_gap: 360 }
+  expect steps_of("9C hold 1h and until stable 1d within .0005 gap 6h")[0].work
+    == :hold(Hold { length: 60, until: :stable(strict) })
+  expect steps_of("9C until SG<=1.01")[0].work == :hold(Hold { until: :at_most(1.010) })
+  expect steps_of("9C -0.5/1d to -1 next in 5m")[0].work
+    == :ramp(Ramp { increment: 0.5, interval: 1440, first_wait: 5, target: -1 })
+  expect parse("64F").scale == :fahrenheit
+}
+
+test "other spellings" {
+  (other, usual) = each(
+    (" 18 °c  UNTIL sg < 1.02 ; ", "18C until SG<1.020"),
+    ("18C hold until SG<1.020", "18C until SG<1.020"),
+    ("18C for 2d", "18C hold 48h"),
+    ("18C; drop 2", "18C; 2C"),
+    ("18C; drop to -1C hold 1d", "18C; -1C hold 1d"),
+    ("18C; drop by 2", "18C; 16C"),
+    ("18C; -1C/1d to 4C", "18C; 18C -1/24h to 4"),
+    ("18C hold stable 2d", "18C hold 2d and until stable 2d within 0.001 gap 24h"),
+  )
+  expect parse(other) == parse(usual)
+}
+
+test "a mistake is refused, with its column" {
+  (line, column, words) = each(
+    ("", 1, "first step needs a temperature"),
+    ("hold 2d", 1, "first step needs a temperature"),
+    ("+1/12h to 21", 1, "first step needs a temperature"),
+    ("18 hold 2d", 1, "needs C or F"),
+    ("18.125C", 1, "at most two decimals"),
+    ("1000C", 1, "from -999 to 999"),
+    ("18C; 60F", 8, "can't mix"),
+    ("18C;; drop 2", 5, "expected a step"),
+    ("18C; crash", 6, "expected a step"),
+    ("18C hold 2d drop 2", 13, "expected ;"),
+    ("18C hold 2d until SG<1.020", 13, "expected ;"),
+    ("18C hold 2d and SG<1.020", 17, "expected until"),
+    ("18C hold 48", 10, "expected a time"),
+    ("18C hold stable 0h", 17, "at least a minute"),
+    ("18C hold stable 2d within 2", 27, "a difference in gravity"),
+    ("18C until done", 11, "expected a condition"),
+    ("18C until SG>1.020", 13, "expected < or <="),
+    ("18C until SG<1020", 14, "expected a gravity"),
+    ("18C; drop 20", 11, "isn't a drop from 18"),
+    ("18C; drop by -1", 11, "isn't a drop from 18"),
+    ("-9C; drop by 999", 11, "below -999"),
+    ("18C; 1/12h to 21", 6, "begins with + or -"),
+    ("18C; +0/12h to 21", 7, "expected a change"),
+    ("18C; +1/0h to 21", 9, "at least a minute"),
+    ("18C; +1/12h", 12, "the ramp's target"),
+    ("18C; +1/12h to 17", 6, "can't rise from 18 to 17"),
+    ("18C; -1/12h to 21", 6, "can't fall from 18 to 21"),
+    ("18C; -1/12h to 18", 6, "can't fall from 18 to 18"),
+    ("18C; +1/12h to 21 next 5h", 24, "as in next in 5h"),
+  )
+  _ = parse(line) catch e {
+    expect e.column == column and e.message.contains(words)
+    return
+  }
+
+  panic("the line was accepted")
+}
+
+test "a damaged line is read or refused, and never crashes" (at: u8, cut: u8, patch: Text) {
+  line = "18C until SG<1.020; +1/12h to 21 next in 1h; hold stable 48h within 0 gap 1d; drop 2"
+  kept = Int(at) % line.size
+  _ = parse(line.first_bytes(kept) + patch + line.last_bytes(Int(cut) % line.size)) catch _ {
+    return
+  }
+}

@@ -1,0 +1,36 @@
+// What a tag means, apart from how it's spelled.
+import ./units { Gravity, Increment, Period, Scale, Span, Temperature, Tolerance }
+
+pub data Schedule { scale: Scale, steps: Steps }
+
+pub type Steps = List<Step> where it.size > 0
+
+// Every step has the temperature that it begins at, even if the tag leaves that to the step before.
+pub data Step { temperature: Temperature, work: Work }
+
+// A step that only sets the temperature is a hold of no length.
+pub type Work = hold(Hold) | ramp(Ramp)
+
+// A hold serves its `length` first, and then waits for a reading that meets its condition.
+pub data Hold { length: Span = 0, until: Condition? = none }
+
+pub type Condition = below(Gravity) | at_most(Gravity) | stable(Stability)
+
+pub const default_tolerance: Tolerance = 0.001
+pub const default_max_gap: Period = 24 * 60
+
+pub data Stability {
+  period: Period,
+  tolerance: Tolerance = default_tolerance,
+  max_gap: Period = default_max_gap,
+}
+
+// A ramp first moves after `first_wait`, which is `interval` unless it was handed over partway.
+pub data Ramp { increment: Increment, interval: Period, first_wait: Period, target: Temperature }
+
+pub fn Step.final_temperature(self) -> Temperature {
+  match @work {
+    :hold(_) => @temperature
+    :ramp(ramp) => ramp.target
+  }
+}
