@@ -1,0 +1,44 @@
+// Where a ramp that began at the temperature `from` has got to.
+import ./schedule { Ramp }
+import ./units { Degrees, Period, Span, Temperature }
+
+pub fn temperature_after(ramp: Ramp, from: Temperature, elapsed: Span) -> Temperature {
+  // It never passes the target, and gets there just as the ramp ends.
+  claim min(from, ramp.target) <= result <= max(from, ramp.target)
+  claim (result == ramp.target) == (elapsed >= length(ramp, from))
+
+  // It stays put for the first wait, and then moves by at most one increment for each interval.
+  claim if elapsed < ramp.first_wait {
+    result == from
+  } else {
+    (distance(from, result) - ramp.increment.units) * ramp.interval
+      <= ramp.increment.units * (elapsed - ramp.first_wait)
+  }
+
+  moves = if elapsed < ramp.first_wait {
+    0
+  } else {
+    1 + (elapsed - ramp.first_wait) / ramp.interval
+  }
+
+  change = Degrees.units(min(moves * ramp.increment.units, distance(from, ramp.target)))
+  if ramp.target > from { from + change } else { from - change }
+}
+
+// Returns the minutes that the ramp takes. Its last move is smaller if a whole one would overshoot.
+pub fn length(ramp: Ramp, from: Temperature) -> Int {
+  claim 0 <= result <= 1 << 52
+
+  if from == ramp.target { return 0 }
+
+  later_moves = (distance(from, ramp.target) - 1) / ramp.increment.units
+  ramp.first_wait + later_moves * ramp.interval
+}
+
+pub fn wait_for_next_move(ramp: Ramp, elapsed: Span) -> Period {
+  if elapsed < ramp.first_wait { return ramp.first_wait - elapsed }
+  ramp.interval - (elapsed - ramp.first_wait) % ramp.interval
+}
+
+// This is in hundredths of a degree.
+fn distance(a: Temperature, b: Temperature) -> Int { (a.units - b.units).abs() }
