@@ -34,3 +34,11 @@ pub fn Step.final_temperature(self) -> Temperature {
     :ramp(ramp) => ramp.target
   }
 }
+
+// Returns whether a step does nothing but lower the temperature.
+pub fn Schedule.is_drop(self, index: Size) -> Bool {
+  step = @steps[index]
+  index > 0
+    and step.work == :hold(Hold {})
+    and step.temperature < @steps[index - 1].final_temperature()
+}

@@ -1,0 +1,49 @@
+// Says in plain words what a line asks for.
+import ./ramp
+import ./schedule { Condition, Hold, Ramp, Schedule }
+import ./units { Scale, Temperature, density_text, span_text }
+
+pub fn explain(plan: Schedule) -> Text {
+  var text = ""
+  for index in 0..plan.steps.size { text.add("{index + 1}. {step_text(plan, index)}\n") }
+  text
+}
+
+pub fn step_text(plan: Schedule, index: Size) -> Text {
+  step = plan.steps[index]
+  temperature = plan.scale.show(step.temperature)
+  match step.work {
+    :ramp(moving) => ramp_text(moving, step.temperature, plan.scale)
+    :hold(hold) if hold != Hold {} => "Hold {temperature} {hold_text(hold)}."
+    :hold(_) if plan.is_drop(index) => "Drop to {temperature}."
+    :hold(_) => "Set {temperature}."
+  }
+}
+
+fn hold_text(hold: Hold) -> Text {
+  condition = hold.until else return "for {span_text(hold.length)}"
+  until = "until {condition_text(condition)}"
+  if hold.length == 0 { until } else { "for at least {span_text(hold.length)}, and {until}" }
+}
+
+fn condition_text(condition: Condition) -> Text {
+  match condition {
+    :below(limit) => "SG is below {density_text(limit)}"
+    :at_most(limit) => "SG is {density_text(limit)} or below"
+    :stable(rule) => {
+      limits = "within {density_text(rule.tolerance)}, no gap over {span_text(rule.max_gap)}"
+      "SG has been stable for {span_text(rule.period)} ({limits})"
+    }
+  }
+}
+
+fn ramp_text(moving: Ramp, from: Temperature, scale: Scale) -> Text {
+  verb = if moving.target > from { "Raise" } else { "Lower" }
+  var pace = "by {scale.show(moving.increment)} every {span_text(moving.interval)}"
+  if moving.first_wait != moving.interval {
+    pace.add(", the first time after {span_text(moving.first_wait)}")
+  }
+
+  length = span_text(ramp.length(moving, from))
+  "{verb} {scale.show(from)} to {scale.show(moving.target)}, {pace}. This takes {length}."
+}
