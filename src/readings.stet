@@ -1,0 +1,72 @@
+// A tank's log: a CSV file with the columns `time` and `sg`, and any others.
+import csv
+import zone { Zone }
+import ./times { Minute }
+import ./units { Gravity }
+
+pub data Reading { time: Minute, gravity: Gravity }
+
+// `first_time` is that of the first row, even if that row has no gravity.
+pub data TankLog { first_time: Minute?, readings: List<Reading> }
+
+pub data BadLog { line: Int, message: Text }
+
+pub spec fn in_order(readings: [Reading]) -> Bool {
+  every later in 0..readings.size {
+    every earlier in 0..later { readings[earlier].time <= readings[later].time }
+  }
+}
+
+pub fn read_log(text: Str, local: Zone) -> TankLog {
+  claim if succeeds { in_order(result.readings) }
+
+  read_rows(text, local) catch csv.ParseError(e) {
+    fail BadLog { line: e.line, message: "{e.kind.message()}" }
+  }
+}
+
+fn read_rows(text: Str, local: Zone) -> TankLog {
+  claim if succeeds { in_order(result.readings) }
+
+  var rows = csv.named_reader(text, ',')
+  rows.rename_columns(name => name.trim().lower_ascii())
+  (some(time_column), some(gravity_column)) = (rows.names.find("time"), rows.names.find("sg"))
+    else fail BadLog { line: rows.line, message: "expected a heading with the columns time and sg" }
+
+  var readings = List<Reading>(), first_time: Minute? = none, previous: Minute = 0
+  while rows.next() {
+    invariant in_order(readings) and every reading in readings { reading.time <= previous }
+
+    // A spreadsheet saves an empty row as commas.
+    if rows.row.all(cell => cell.is_blank()) { continue }
+
+    time = read_time(rows.row[time_column].trim(), local, previous, rows.line)
+    first_time = first_time else time
+    previous = time
+
+    // A row may note only a temperature or a remark. That is no measurement of gravity.
+    cell = rows.row[gravity_column].trim()
+    if not cell.is_empty() {
+      readings.push(Reading { time, gravity: read_gravity(cell, rows.line) })
+    }
+  }
+
+  TankLog { first_time, readings }
+}
+
+// A time that goes backward is likely a typo, which sorting the rows would hide.
+fn read_time(cell: Str, local: Zone, previous: Minute, line: Int) -> Minute {
+  time = times.read(cell, local, previous) catch e { fail BadLog { line, message: e.message } }
+  if time < previous {
+    fail BadLog { line, message: "this time is before the one above it" }
+  }
+
+  time
+}
+
+fn read_gravity(cell: Str, line: Int) -> Gravity {
+  units.read_gravity(cell) else fail BadLog {
+    line,
+    message: "expected a gravity from 0.800 to 1.500, with at most six decimals",
+  }
+}

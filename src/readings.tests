@@ -1,0 +1,40 @@
+fn read_utc(text: Str) -> TankLog { read_log(text, Zone.new_utc()) }
+
+test "columns are found by name, and a row may have no gravity" {
+  log = read_utc(
+    "Temp, SG ,Time\r\n18,,1970-01-01 01:00\r\n\r\n,,\r\n"
+      + "19, 1.05 ,1970-01-01 02:00:10\r\n19,1.0495,1970-01-01 02:00:40\r\n"
+  )
+  expect log.first_time == 60
+  expect log.readings
+    == [Reading { time: 120, gravity: 1.050 }, Reading { time: 120, gravity: 1.0495 }]
+}
+
+expect read_utc("time,sg\n") == TankLog { first_time: none, readings: [] }
+
+test "a mistake is refused, with its line" {
+  (text, line, words) = each(
+    ("", 1, "expected a heading"),
+    ("2027-01-05 08:00,1.050\n", 1, "expected a heading"),
+    ("time,sg,SG\n", 1, "name"),
+    ("time,sg\n2027-01-05 08:00\n", 2, "cells"),
+    ("time,sg\n\nMonday,1.050\n", 3, "expected a date and a time"),
+    ("time,sg\n,1.050\n", 2, "expected a date and a time"),
+    ("time,sg\n2027-01-05 08:00,1050\n", 2, "expected a gravity"),
+    ("time,sg\n2027-01-05 08:00,0\n", 2, "expected a gravity"),
+    ("time,sg\n2027-01-05 08:00,\n2027-01-05 07:59,1.050\n", 3, "before the one above"),
+  )
+  _ = read_utc(text) catch e {
+    expect e.line == line
+    expect e.message.contains(words)
+    return
+  }
+
+  panic("the log was accepted")
+}
+
+test "a log runs on through the hour that the clocks repeat" {
+  berlin = zone.parse_posix("CET-1CEST,M3.5.0,M10.5.0/3") else panic("that's a valid rule")
+  log = read_log("time,sg\n2027-10-31 02:45,1.010\n2027-10-31 02:00,1.010\n", berlin)
+  expect log.readings[1].time - log.readings[0].time == 15
+}
