@@ -1,0 +1,34 @@
+const two_days = Stability { period: 48 * 60 }
+
+// Each pair is a time in minutes and a gravity.
+fn first_stable(rows: [(Int, Gravity)], earliest: Int = 0) -> Size? {
+  find_stable(rows.map(((time, gravity)) => Reading { time, gravity }), two_days, earliest)
+}
+
+test "three daily readings that agree are stable" {
+  expect first_stable([(0, 1.011), (1440, 1.010), (2880, 1.011)]) == 2
+}
+
+test "the readings have to span the whole period" {
+  expect first_stable([]) is none
+  expect first_stable([(2880, 1.010)]) is none
+  expect first_stable([(1, 1.010), (1440, 1.010), (2880, 1.010)]) is none
+}
+
+test "a gap that's a minute too long starts the period again" {
+  expect first_stable([(0, 1.010), (1441, 1.010), (2881, 1.010), (4321, 1.010)]) == 3
+  expect first_stable([(0, 1.010), (2880, 1.010)]) is none
+}
+
+test "a slow drift or a spike isn't stable" {
+  expect first_stable([(0, 1.012), (1440, 1.011), (2880, 1.010)]) is none
+  expect first_stable([(0, 1.010), (1440, 1.010), (1440, 1.0111), (2880, 1.010)]) is none
+}
+
+test "the reading that covers the period's start has to agree too" {
+  expect first_stable([(0, 1.020), (600, 1.010), (2000, 1.010), (3000, 1.010)]) is none
+}
+
+test "readings before the earliest time count toward a later one" {
+  expect first_stable([(0, 1.010), (1440, 1.010), (2880, 1.010), (2881, 1.010)], 2881) == 3
+}
