@@ -1,0 +1,79 @@
+// Proves that steps advance in order, and never go backward.
+import ./progress { Progress, follow, is_end, is_history, meets }
+import ./readings { Reading, in_order }
+import ./schedule { Condition, Step, Steps }
+import ./stability { is_stable, is_steady }
+import ./times { Minute }
+
+pub proof fn steps_begin_in_order(steps: Steps, start: Minute, log: [Reading], now: Minute) {
+  require start <= now, in_order(log)
+
+  spec began = follow(steps, start, log, now).began
+  claim every step in 1..began.size { began[step - 1] <= began[step] }
+}
+
+// Once a step has begun, no passing of time or new row in the log changes that, or when it began.
+// `log[..known]` is the log as it was at `now`.
+pub proof fn never_goes_back(
+  steps: Steps,
+  start: Minute,
+  log: [Reading],
+  known: Size,
+  now: Minute,
+  later: Minute,
+) {
+  require start <= now <= later, known <= log.size, in_order(log)
+
+  spec before = follow(steps, start, log[..known], now)
+  spec after = follow(steps, start, log, later)
+  claim after.current() >= before.current()
+  claim every step in 0..=before.current() { after.began[step] == before.began[step] }
+
+  prove every step in 0..before.current() {
+    is_end(steps[step], before.began[step], log, before.began[step + 1])
+  } by {
+    end_stays(steps[step], before.began[step], log, known, before.began[step + 1])
+  }
+
+  histories_agree(steps, log, before.began, after, before.current())
+}
+
+// Steps that ended at their first chance ended at the same times in any history.
+pub proof fn histories_agree(
+  steps: [Step],
+  log: [Reading],
+  began: [Minute],
+  other: Progress,
+  count: Size,
+) {
+  require is_history(other, steps, log), count < began.size, count <= steps.size
+  require began[0] == other.began[0], began[count] <= other.now
+  require every step in 0..count { is_end(steps[step], began[step], log, began[step + 1]) }
+  claim count < other.began.size and every step in 0..=count { other.began[step] == began[step] }
+
+  if count > 0 { histories_agree(steps, log, began, other, count - 1) }
+}
+
+proof fn end_stays(step: Step, began: Int, log: [Reading], known: Size, end: Int) {
+  require known <= log.size, in_order(log), is_end(step, began, log[..known], end)
+  claim is_end(step, began, log, end)
+
+  if step.work is :hold(hold) and hold.until is some(condition) {
+    prove every at in 0..known {
+      meets(condition, log[..known], at) == meets(condition, log, at)
+    } by {
+      later_rows_are_ignored(condition, log, known, at)
+    }
+  }
+}
+
+proof fn later_rows_are_ignored(condition: Condition, log: [Reading], known: Size, at: Int) {
+  require 0 <= at < known <= log.size
+  claim meets(condition, log[..known], at) == meets(condition, log, at)
+
+  if condition is :stable(rule) {
+    prove every first in 0..=at {
+      is_steady(log[..known], first, at, rule) == is_steady(log, first, at, rule)
+    }
+  }
+}
