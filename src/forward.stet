@@ -67,7 +67,7 @@ proof fn end_stays(step: Step, began: Int, log: [Reading], known: Size, end: Int
   }
 }
 
-proof fn later_rows_are_ignored(condition: Condition, log: [Reading], known: Size, at: Int) {
+pub proof fn later_rows_are_ignored(condition: Condition, log: [Reading], known: Size, at: Int) {
   require 0 <= at < known <= log.size
   claim meets(condition, log[..known], at) == meets(condition, log, at)
 
@@ -76,4 +76,12 @@ proof fn later_rows_are_ignored(condition: Condition, log: [Reading], known: Siz
       is_steady(log[..known], first, at, rule) == is_steady(log, first, at, rule)
     }
   }
+}
+
+pub proof fn began_by_now(history: Progress, steps: [Step], log: [Reading], step: Size) {
+  require is_history(history, steps, log)
+  claim if step < history.began.size { history.began[step] <= history.now }
+  decreases history.began.size - step
+
+  if step < history.current() { began_by_now(history, steps, log, step + 1) }
 }

@@ -15,13 +15,8 @@ pub fn temperature_after(ramp: Ramp, from: Temperature, elapsed: Span) -> Temper
       <= ramp.increment.units * (elapsed - ramp.first_wait)
   }
 
-  moves = if elapsed < ramp.first_wait {
-    0
-  } else {
-    1 + (elapsed - ramp.first_wait) / ramp.interval
-  }
-
-  change = Degrees.units(min(moves * ramp.increment.units, distance(from, ramp.target)))
+  due = moves_due(ramp, elapsed) * ramp.increment.units
+  change = Degrees.units(min(due, distance(from, ramp.target)))
   if ramp.target > from { from + change } else { from - change }
 }
 
@@ -33,6 +28,11 @@ pub fn length(ramp: Ramp, from: Temperature) -> Int {
 
   later_moves = (distance(from, ramp.target) - 1) / ramp.increment.units
   ramp.first_wait + later_moves * ramp.interval
+}
+
+// This goes on counting after the ramp has reached its target.
+pub fn moves_due(ramp: Ramp, elapsed: Span) -> Int {
+  if elapsed < ramp.first_wait { 0 } else { 1 + (elapsed - ramp.first_wait) / ramp.interval }
 }
 
 pub fn wait_for_next_move(ramp: Ramp, elapsed: Span) -> Period {
