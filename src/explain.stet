@@ -1,10 +1,13 @@
 // Says in plain words what a line asks for.
+import zone { Zone }
 import ./ramp
 import ./schedule { Condition, Hold, Ramp, Schedule }
+import ./times
 import ./units { Scale, Temperature, density_text, span_text }
 
-pub fn explain(plan: Schedule) -> Text {
+pub fn explain(plan: Schedule, local: Zone) -> Text {
   var text = ""
+  if plan.start is some(start) { text.add("From {times.text(start, local)}:\n") }
   for index in 0..plan.steps.size { text.add("{index + 1}. {step_text(plan, index)}\n") }
   text
 }

@@ -2,6 +2,8 @@
 import cli
 import io
 import scan
+import system
+import zone { Zone }
 import ./explain
 import ./parse
 import ./schedule { Schedule }
@@ -18,19 +20,20 @@ type Mistake { message: Text }
 
 fn main() -> u8 {
   command = cli.read<Command>("ferment") catch e { return cli.report(e) }
-  output = run(command) catch mistake { return report(1, mistake.message) }
+  local = zone.local(system.time_zone()) catch e { return report(2, "{e}") }
+  output = run(command, local) catch mistake { return report(1, mistake.message) }
   io.write_stdout(output) catch e { return report(3, "the output was lost: {e}") }
   0
 }
 
-fn run(command: Command) -> Text {
+fn run(command: Command, local: Zone) -> Text {
   match command {
-    :explain(line) => explain.explain(read_line(line))
+    :explain(line) => explain.explain(read_line(line, local), local)
   }
 }
 
-fn read_line(line: Str) -> Schedule {
-  parse.parse(line) catch e { fail Mistake { message: pointing_at(line, e) } }
+fn read_line(line: Str, local: Zone) -> Schedule {
+  parse.parse(line, local) catch e { fail Mistake { message: pointing_at(line, e) } }
 }
 
 // Shows the message, and then the line with a caret under the mistake.

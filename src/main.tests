@@ -22,8 +22,10 @@ test "explains the spec's tag" with scenarios {
 }
 
 test "explains the other kinds of step" with scenarios {
-  line = "'-1F; 64F hold 14d; until SG<=1.0105; -2.5/1d to 58 next in 90m; 58F'"
+  line =
+    "'from 2027-01-05T08:00; -1F; 64F hold 14d; until SG<=1.0105; -2.5/1d to 58 next in 90m; 58F'"
   expected = """
+    From 2027-01-05 08:00:
     1. Set -1F.
     2. Hold 64F for 14d.
     3. Hold 64F until SG is 1.0105 or below.

@@ -1,15 +1,18 @@
 // Reads the line on a tag. README.md has the grammar.
 import scan { ParseError, Scanner }
+import zone { Zone }
 import ./schedule { Condition, Hold, Ramp, Schedule, Stability, Step, Work }
+import ./times { Minute }
 import ./units { Gravity, Increment, Period, Scale, Span, Temperature, Tolerance }
 
 const letters = ascii_set_where(c => c is 'a'..='z')
 const numerals = ascii_set("0123456789.+-")
 const span_characters = ascii_set_where(c => c is 'a'..='z' | '0'..='9' | '.')
 
-pub fn parse(line: Str) -> Schedule {
+pub fn parse(line: Str, local: Zone = Zone.new_utc()) -> Schedule {
   lowered = line.lower_ascii()
   var parser = Parser { scanner: scan.new(lowered) }
+  start = parser.start(local)
   var steps = List<Step>()
   loop {
     steps.push(parser.step(steps.last()?.final_temperature()))
@@ -20,11 +23,22 @@ pub fn parse(line: Str) -> Schedule {
     }
   }
 
-  Schedule { scale: parser.scale else panic("the first step names a scale"), steps }
+  Schedule { start, scale: parser.scale else panic("the first step names a scale"), steps }
 }
 
 // `scale` is the one that the line's first temperature names.
 type Parser { scanner: Scanner, scale: Scale? = none }
+
+// Reads the `from 2027-01-05 14:30;` that may begin a line.
+fn Parser.start(edit self, local: Zone) -> Minute? {
+  if not @keyword("from") { return none }
+
+  at = @next_offset()
+  written = @scanner.eat_until(';').trim()
+  start = times.read(written, local) catch e { fail @scanner.error_at(at, e.message) }
+  @scanner.expect_token(";")
+  start
+}
 
 fn Parser.step(edit self, previous: Temperature?) -> Step {
   start = @next_offset()

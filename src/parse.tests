@@ -21,6 +21,9 @@ test "a step's options" {
   expect parse("64F").scale == :fahrenheit
 }
 
+expect parse("From 1970-01-01T02:05Z ; 18C").start == 125
+expect parse("18C").start is none
+
 test "other spellings" {
   (other, usual) = each(
     (" 18 °c  UNTIL sg < 1.02 ; ", "18C until SG<1.020"),
@@ -40,6 +43,9 @@ test "a mistake is refused, with its column" {
     ("", 1, "first step needs a temperature"),
     ("hold 2d", 1, "first step needs a temperature"),
     ("+1/12h to 21", 1, "first step needs a temperature"),
+    ("from Monday; 18C", 6, "expected a date and a time"),
+    ("from 2027-01-05 14:30", 22, "expected"),
+    ("from 2027-01-05 14:30; hold 2d", 24, "first step needs a temperature"),
     ("18 hold 2d", 1, "needs C or F"),
     ("18.125C", 1, "at most two decimals"),
     ("1000C", 1, "from -999 to 999"),

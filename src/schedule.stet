@@ -1,7 +1,9 @@
 // What a tag means, apart from how it's spelled.
+import ./times { Minute }
 import ./units { Gravity, Increment, Period, Scale, Span, Temperature, Tolerance }
 
-pub data Schedule { scale: Scale, steps: Steps }
+// With no `start`, a schedule begins at the log's first row.
+pub data Schedule { start: Minute?, scale: Scale, steps: Steps }
 
 pub type Steps = List<Step> where it.size > 0
 

@@ -1,0 +1,23 @@
+import scan
+import ./parse { parse }
+
+test "a tidy line is written as it was" {
+  tag = each(
+    "18C until SG<1.020; +1/12h to 21; hold stable 48h; drop to 2",
+    "from 2027-01-05 14:30; 19C +1/12h to 21 next in 5h1m; 21C",
+    "64F hold 13d5h; 60F hold 28h and until stable 48h within 0.002 gap 8h; 70F",
+    "-1C; -0.25/1h30m to -2; until SG<=0.9985; until stable 24h",
+  )
+  expect line(parse(tag), Zone.new_utc()) == tag
+}
+
+test "any schedule reads back the same" (plan: Schedule) {
+  written = line(plan, Zone.new_utc())
+
+  // Nothing makes a ramp that's already at its target, and the parser refuses one.
+  if plan.steps.any(step => step.work is :ramp(ramp) and ramp.target == step.temperature) {
+    expect parse(written) fails scan.ParseError { .. }
+  } else {
+    expect parse(written) == plan
+  }
+}
