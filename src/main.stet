@@ -6,22 +6,37 @@ import system
 import zone { Zone }
 import ./explain
 import ./parse
+import ./readings
 import ./schedule { Schedule }
+import ./tank { Tank }
+import ./times { Minute }
 
 // Reads a tank's temperature schedule, such as
 // '18C until SG<1.020; +1/12h to 21; hold stable 48h; drop 2'.
 type Command =
-  | explain(line: Text)  // say what each step of the line means
+  | explain(line: Text)                               // say what each step of the line means
+  | remaining(line: Text, log: cli.FileOrDash, When)  // print a line for the work that remains
+
+data When {
+  at: Text?,  // a time such as '2027-01-05 14:30', in place of the present
+}
 
 Command is cli.Cli
+When is cli.Cli { at as "--at TIME" }
+
+// Why the command has no answer.
+type Refusal { exit_code: u8, message: Text }
 
 // The line or the log can't be followed.
-type Mistake { message: Text }
+fn mistake(take message: Text) -> Refusal { Refusal { exit_code: 1, message } }
+
+// The command itself is wrong, or its file can't be read.
+fn misuse(take message: Text) -> Refusal { Refusal { exit_code: 2, message } }
 
 fn main() -> u8 {
   command = cli.read<Command>("ferment") catch e { return cli.report(e) }
   local = zone.local(system.time_zone()) catch e { return report(2, "{e}") }
-  output = run(command, local) catch mistake { return report(1, mistake.message) }
+  output = run(command, local) catch e { return report(e.exit_code, e.message) }
   io.write_stdout(output) catch e { return report(3, "the output was lost: {e}") }
   0
 }
@@ -29,17 +44,52 @@ fn main() -> u8 {
 fn run(command: Command, local: Zone) -> Text {
   match command {
     :explain(line) => explain.explain(read_line(line, local), local)
+    :remaining(line, log, when) => "{read_tank(line, log, when, local).remaining_line(local)}\n"
+  }
+}
+
+fn read_tank(line: Str, file: cli.FileOrDash, when: When, local: Zone) -> Tank {
+  plan = read_line(line, local)
+  log = readings.read_log(read_text(file), local) catch readings.BadLog(e) {
+    fail mistake("line {e.line} of the log: {e.message}")
+  }
+
+  now = read_now(when, local)
+  Tank.at(now, plan, log) catch e { fail mistake(why_not_started(e, now, local)) }
+}
+
+fn why_not_started(reason: tank.NotStarted, now: Minute, local: Zone) -> Text {
+  at = times.text(now, local)
+  match reason {
+    :no_start => "the log has no rows, so begin the line with its start, as in 'from {at}; ...'"
+    :starts_at(start) =>
+      "at {at}, the schedule hasn't begun. It starts at {times.text(start, local)}"
+  }
+}
+
+fn read_text(file: cli.FileOrDash) -> Text {
+  bytes = io.reader_or_stdin(file.path()).read_all() catch e { fail misuse("{e}") }
+  bytes.into_text() else fail mistake("the log isn't UTF-8 text")
+}
+
+fn read_now(when: When, local: Zone) -> Minute {
+  if when.at is some(written) {
+    return times.read(written, local) catch e { fail misuse("--at: {e.message}") }
+  }
+
+  times.minute_of(Clock.now()) catch e {
+    fail misuse("this computer's clock is wrong: {e.message}")
   }
 }
 
 fn read_line(line: Str, local: Zone) -> Schedule {
-  parse.parse(line, local) catch e { fail Mistake { message: pointing_at(line, e) } }
+  parse.parse(line, local) catch e { fail mistake(pointing_at(line, e)) }
 }
 
 // Shows the message, and then the line with a caret under the mistake.
-fn pointing_at(line: Str, mistake: scan.ParseError) -> Text {
-  shown = line.lines().get(mistake.line - 1) else ""
-  "{mistake.message}\n  {shown.replace("\t", " ")}\n  {" ".repeat(mistake.column - 1)}^"
+fn pointing_at(line: Str, error: scan.ParseError) -> Text {
+  shown = line.lines().get(error.line - 1) else ""
+  "{error.message}\n  {shown.replace("\t", " ")}\n  {" ".repeat(error.column - 1)}^"
 }
 
 fn report(exit_code: u8, message: Str) -> u8 {

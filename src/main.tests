@@ -3,7 +3,21 @@ import server/scenarios { CommandResult, run_command }
 
 const tag = "'18C until SG<1.020; +1/12h to 21; hold stable 48h; drop 2'"
 
-fn with_tool(scene: fn()) { scenarios.run(main, autostart: false, scene) }
+const tank_log = """
+  time,sg
+  2027-01-01 08:00,1.052
+  2027-01-02 08:00,1.038
+  2027-01-03 08:00,1.020
+  2027-01-03 20:00,1.018
+  2027-01-04 20:00,1.013
+  2027-01-05 20:00,1.011
+  2027-01-06 20:00,1.010
+  2027-01-07 20:00,1.010
+  """
+
+fn with_tool(scene: fn()) {
+  scenarios.run(main, autostart: false, files: [("tank.csv", tank_log)], scene)
+}
 
 fn prints(text: Str) -> CommandResult { CommandResult { stdout: "{text}\n" } }
 
@@ -46,9 +60,58 @@ test "points at a mistake in the line" with scenarios {
   })
 }
 
+test "writes what remains of the spec's tag" with scenarios {
+  (at, left) = each(
+    ("2027-01-03 19:59", "18C until SG<1.020; +1/12h to 21; hold stable 48h; drop to 2"),
+    ("2027-01-04 14:37", "19C +1/12h to 21 next in 5h23m; hold stable 48h; drop to 2"),
+    ("2027-01-06 06:01", "21C hold 25h59m and until stable 48h; drop to 2"),
+    ("2027-01-07 19:59", "21C until stable 48h; drop to 2"),
+    ("2027-01-07 20:00", "2C"),
+  )
+  with_tool(() => {
+    expect run_command("remaining {tag} tank.csv --at '{at}'") == prints("from {at}; {left}")
+  })
+}
+
+test "a hold runs by the clock, with the log on standard input" with scenarios {
+  with_tool(() => {
+    empty = "time,sg\n"
+    start = times.text(times.minute_of(Clock.now()) - 61, Zone.new_utc())
+    result = run_command("remaining 'from {start}; 18C hold 2h' -", input: empty)
+    expect result.stdout.ends_with("; 18C hold 59m\n")
+  })
+}
+
+test "a hold keeps its length when the clocks change" with scenarios {
+  line = "'from 2027-03-27 12:00; 18C hold 48h'"
+  with_tool(() => {
+    expect run_command(
+      "TZ=CET-1CEST,M3.5.0,M10.5.0/3 remaining {line} tank.csv --at 2027-03-28T12:00"
+    ) == prints("from 2027-03-28 12:00; 18C hold 25h")
+  })
+}
+
+test "refuses a log that it can't follow" with scenarios {
+  command = "remaining 18C - --at '2027-01-02 08:00'"
+  with_tool(() => {
+    expect run_command(command, input: "time,sg\n2027-01-01 08:00,12.5\n") == refuses(
+      "line 2 of the log: expected a gravity from 0.800 to 1.500, with at most six decimals"
+    )
+    expect run_command(command, input: [0xff]) == refuses("the log isn't UTF-8 text")
+    expect run_command(command, input: "time,sg\n") == refuses(
+      "the log has no rows, so begin the line with its start, as in 'from 2027-01-02 08:00; ...'"
+    )
+    expect run_command(command, input: "time,sg\n2027-01-02 08:01,1.050\n")
+      == refuses("at 2027-01-02 08:00, the schedule hasn't begun. It starts at 2027-01-02 08:01")
+  })
+}
+
 test "help, and a wrong command" with scenarios {
   with_tool(() => {
     expect run_command("--help").stdout.contains("explain")
     expect run_command("brew").exit_code == 2
+    expect run_command("remaining 18C missing.csv").exit_code == 2
+    expect run_command("remaining 18C tank.csv --at noon").exit_code == 2
+    expect run_command("TZ=Nowhere/Land explain 18C").exit_code == 2
   })
 }
