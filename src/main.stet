@@ -7,6 +7,7 @@ import zone { Zone }
 import ./explain
 import ./parse
 import ./readings
+import ./report
 import ./schedule { Schedule }
 import ./tank { Tank }
 import ./times { Minute }
@@ -15,6 +16,7 @@ import ./times { Minute }
 // '18C until SG<1.020; +1/12h to 21; hold stable 48h; drop 2'.
 type Command =
   | explain(line: Text)                               // say what each step of the line means
+  | follow(line: Text, log: cli.FileOrDash, When)     // report where the tank is, from its CSV log
   | remaining(line: Text, log: cli.FileOrDash, When)  // print a line for the work that remains
 
 data When {
@@ -35,15 +37,16 @@ fn misuse(take message: Text) -> Refusal { Refusal { exit_code: 2, message } }
 
 fn main() -> u8 {
   command = cli.read<Command>("ferment") catch e { return cli.report(e) }
-  local = zone.local(system.time_zone()) catch e { return report(2, "{e}") }
-  output = run(command, local) catch e { return report(e.exit_code, e.message) }
-  io.write_stdout(output) catch e { return report(3, "the output was lost: {e}") }
+  local = zone.local(system.time_zone()) catch e { return complain(2, "{e}") }
+  output = run(command, local) catch e { return complain(e.exit_code, e.message) }
+  io.write_stdout(output) catch e { return complain(3, "the output was lost: {e}") }
   0
 }
 
 fn run(command: Command, local: Zone) -> Text {
   match command {
     :explain(line) => explain.explain(read_line(line, local), local)
+    :follow(line, log, when) => report.report(read_tank(line, log, when, local), local)
     :remaining(line, log, when) => "{read_tank(line, log, when, local).remaining_line(local)}\n"
   }
 }
@@ -92,7 +95,7 @@ fn pointing_at(line: Str, error: scan.ParseError) -> Text {
   "{error.message}\n  {shown.replace("\t", " ")}\n  {" ".repeat(error.column - 1)}^"
 }
 
-fn report(exit_code: u8, message: Str) -> u8 {
+fn complain(exit_code: u8, message: Str) -> u8 {
   io.print_error("ferment: {message}")
   exit_code
 }

@@ -60,6 +60,27 @@ test "points at a mistake in the line" with scenarios {
   })
 }
 
+test "follows the spec's tag through a log" with scenarios {
+  expected = """
+    At 2027-01-04 14:37: step 2 of 4. The tank should be at 19C.
+    It goes to 20C in 5h23m. The ramp ends in 17h23m.
+    The last reading was SG 1.018, at 2027-01-03 20:00 (18h37m ago).
+    Left out: 4 later readings.
+
+    Step  State  Began             Plan
+    1     done   2027-01-01 08:00  Hold 18C until SG is below 1.020.
+    2     now    2027-01-03 20:00  Raise 18C to 21C, by 1C every 12h. This takes 36h.
+    3     ahead  -                 Hold 21C for at least 48h, and until SG has been stable for 48h (within 0.001, no gap over 24h).
+    4     ahead  -                 Drop to 2C.
+
+    Remaining:
+    from 2027-01-04 14:37; 19C +1/12h to 21 next in 5h23m; hold stable 48h; drop to 2
+    """
+  with_tool(() => {
+    expect run_command("follow {tag} tank.csv --at '2027-01-04 14:37'") == prints(expected)
+  })
+}
+
 test "writes what remains of the spec's tag" with scenarios {
   (at, left) = each(
     ("2027-01-03 19:59", "18C until SG<1.020; +1/12h to 21; hold stable 48h; drop to 2"),

@@ -7,8 +7,8 @@ import ./schedule { Schedule }
 import ./times { Minute }
 import ./write
 
-// `log` has only the readings that had been taken by `so_far.now`.
-pub data Tank { plan: Schedule, log: List<Reading>, so_far: Progress }
+// `log` has only the readings that had been taken by `so_far.now`. The rest are just counted.
+pub data Tank { plan: Schedule, log: List<Reading>, so_far: Progress, later_readings: Size }
 
 pub type NotStarted = no_start | starts_at(Minute)
 
@@ -20,7 +20,7 @@ pub fn Tank.at(now: Minute, take plan: Schedule, log: TankLog) -> Tank {
 
   taken = log.readings.partition_point(reading => reading.time <= now)
   so_far = progress.follow(plan.steps, start, log.readings[..taken], now)
-  Tank { plan, log: log.readings[..taken], so_far }
+  Tank { plan, log: log.readings[..taken], so_far, later_readings: log.readings.size - taken }
 }
 
 // The line says when it starts, so the next shift can follow it through the same log.

@@ -1,0 +1,48 @@
+import ./parse
+import ./readings
+
+const rows = "time,sg\n2027-01-01 08:00,1.012\n2027-01-02 09:00,1.011\n2027-01-03 08:00,1.010\n"
+
+// Returns the paragraph above the table.
+fn status(line: Str, at: Str) -> Text {
+  utc = Zone.new_utc()
+  state = Tank.at(times.read(at, utc), parse.parse(line), readings.read_log(rows, utc))
+  report(state, utc).cut_text("\n\n").0
+}
+
+test "a timed hold, before the first reading" {
+  expect status("from 2027-01-01 06:00; 64F hold 2h", "2027-01-01 07:59") == """
+    At 2027-01-01 07:59: step 1 of 1. The tank should be at 64F.
+    The hold ends in 1m.
+    There are no readings yet.
+    Left out: 3 later readings.
+    """
+}
+
+test "a stable hold says how far it has got, and where a gap broke it" {
+  expect status("21C hold stable 72h", "2027-01-03 10:00") == """
+    At 2027-01-03 10:00: step 1 of 1. The tank should be at 21C.
+    The hold has at least 22h to go.
+    Readings have been steady for 23h, and 72h is needed.
+    The count began again at 2027-01-02 09:00, after a gap of 25h.
+    Take a reading within 22h, or the count begins again.
+    The last reading was SG 1.010, at 2027-01-03 08:00 (2h ago).
+    """
+}
+
+test "a stable hold says when a reading is overdue" {
+  expect status("21C until stable 48h gap 25h", "2027-01-04 09:01") == """
+    At 2027-01-04 09:01: step 1 of 1. The tank should be at 21C.
+    The hold ends at the first reading that meets its condition.
+    Readings have been steady for 23h, and 48h is needed.
+    A reading is 1m overdue, so the count will begin again.
+    The last reading was SG 1.010, at 2027-01-03 08:00 (25h1m ago).
+    """
+}
+
+test "a finished schedule keeps its last temperature" {
+  expect status("18C; -4/1h to 2", "2027-01-03 08:00") == """
+    At 2027-01-03 08:00: finished. The tank should be at 2C.
+    The last reading was SG 1.010, at 2027-01-03 08:00 (0m ago).
+    """
+}
