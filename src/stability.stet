@@ -30,26 +30,25 @@ pub fn find_stable(log: [Reading], rule: Stability, earliest: Int) -> Size? {
     log[at].time < earliest or not is_stable(log, at, rule)
   }
 
-  if log.is_empty() { return none }
+  opening = log.partition_point(reading => reading.time < earliest)
+  if opening == log.size { return none }
 
-  var run = longest_run(log, 0, rule)
-  for last in 1..log.size {
-    invariant is_longest_run(run, log, last - 1, rule)
+  var last = opening, run = longest_run(log, opening, rule)
+  while log[last].time - log[run.first].time < rule.period {
+    invariant opening <= last < log.size and is_longest_run(run, log, last, rule)
     invariant every at in 0..last { log[at].time < earliest or not is_stable(log, at, rule) }
 
+    last += 1
+    reading = log.get(last) else return none
+
     // Most readings fall inside the run's range, so a long log takes few searches backward.
-    reading = log[last]
     is_inside = run.lowest <= reading.gravity <= run.highest
     if not is_inside or reading.time - log[last - 1].time > rule.max_gap {
       run = longest_run(log, last, rule)
     }
-
-    if reading.time >= earliest and reading.time - log[run.first].time >= rule.period {
-      return last
-    }
   }
 
-  none
+  last
 }
 
 // Steady readings, from the position `first` on.
