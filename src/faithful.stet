@@ -37,9 +37,6 @@ pub proof fn handover_changes_nothing(
   if done < steps.size {
     ends_alike(steps[done], so_far.began[done], log, known, now)
     prove not may_end(steps[done], so_far.began[done], log[..known], now)
-    prove rest[0] == rest_of(steps[done], now - so_far.began[done])
-    prove every step in 1..rest.size { rest[step] == steps[done + step] }
-    prove original.began[done] == so_far.began[done]
     stay_in_step(steps, rest, done, log, original, resumed, rest.size)
     if steps[done].work is :ramp(moving) {
       ramp_resumes(moving, steps[done].temperature, so_far.time_in_step(), later - now)

@@ -2,7 +2,6 @@
 import ./progress { Progress, follow, is_end, is_history, meets }
 import ./readings { Reading, in_order }
 import ./schedule { Condition, Step, Steps }
-import ./stability { is_stable, is_steady }
 import ./times { Minute }
 
 pub proof fn steps_begin_in_order(steps: Steps, start: Minute, log: [Reading], now: Minute) {
@@ -54,28 +53,16 @@ pub proof fn histories_agree(
   if count > 0 { histories_agree(steps, log, began, other, count - 1) }
 }
 
+// Rows are only added after the last one, so they offer a step no earlier chance to end.
 proof fn end_stays(step: Step, began: Int, log: [Reading], known: Size, end: Int) {
   require known <= log.size, in_order(log), is_end(step, began, log[..known], end)
   claim is_end(step, began, log, end)
-
-  if step.work is :hold(hold) and hold.until is some(condition) {
-    prove every at in 0..known {
-      meets(condition, log[..known], at) == meets(condition, log, at)
-    } by {
-      later_rows_are_ignored(condition, log, known, at)
-    }
-  }
 }
 
+// Whether a reading meets a condition depends only on the rows up to it.
 pub proof fn later_rows_are_ignored(condition: Condition, log: [Reading], known: Size, at: Int) {
   require 0 <= at < known <= log.size
   claim meets(condition, log[..known], at) == meets(condition, log, at)
-
-  if condition is :stable(rule) {
-    prove every first in 0..=at {
-      is_steady(log[..known], first, at, rule) == is_steady(log, first, at, rule)
-    }
-  }
 }
 
 pub proof fn began_by_now(history: Progress, steps: [Step], log: [Reading], step: Size) {

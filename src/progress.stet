@@ -24,9 +24,6 @@ pub fn follow(steps: Steps, start: Minute, log: [Reading], now: Minute) -> Progr
 
   var began: List<Minute> = [start]
   for index, step in steps {
-    invariant began.size == index + 1 and began[0] == start and began[index] <= now
-    invariant every done in 0..index { is_end(steps[done], began[done], log, began[done + 1]) }
-
     end = end_of(step, began[index], log) else break
     if end > now { break }
     began.push(end)

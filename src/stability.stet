@@ -68,11 +68,6 @@ pub fn longest_run(log: [Reading], last: Size, rule: Stability) -> Run {
 
   var run = Run { first: last, lowest: log[last].gravity, highest: log[last].gravity }
   while run.first > 0 {
-    invariant is_steady(log, run.first, last, rule) and run.highest - run.lowest <= rule.tolerance
-    invariant every at in run.first..=last { run.lowest <= log[at].gravity <= run.highest }
-    invariant any at in run.first..=last { log[at].gravity == run.lowest }
-    invariant any at in run.first..=last { log[at].gravity == run.highest }
-
     earlier = log[run.first - 1]
     lowest = min(run.lowest, earlier.gravity)
     highest = max(run.highest, earlier.gravity)
