@@ -19,3 +19,25 @@
 5. The next shift, following the remaining line, does just what the original line called for. Not
    a minute of a hold is lost or added.
 6. A line or a log that can't be understood is refused, with the place of the mistake.
+
+## Other rules
+- One reading is enough to meet `SG<`, so a wrong low reading ends the step until it's taken out of
+  the log. One reading can end several steps.
+- Only a reading taken at or after the end of a step's timed part can end it. Earlier ones, even
+  from before the line's `from`, still count toward stability.
+- A reading that's entered late, with a time before a handover, can't end a step of the remaining
+  line. Follow the original line again to take it into account.
+- The tank's measured temperature is ignored. A step doesn't wait for the tank to get there.
+- Seconds are dropped from times. Readings in the same minute count in the order of their rows.
+- A log is refused if a time goes backward, has no time of day, or was skipped by the clocks.
+- A time that the clocks show twice means the first, unless that is before the row above. The
+  program writes such a time with its offset.
+- A schedule that starts after the time asked about is refused.
+- A ramp whose sign points away from its target, or that is already there, is refused. So is a
+  `drop` to a higher temperature.
+- A ramp's last move is smaller if a whole one would overshoot.
+- The remaining line of a finished schedule is just its last temperature.
+- Case doesn't matter in a line. A `°`, a last `;` and `hold until` for `until` are allowed.
+- Numbers are never rounded. Gravity is 0.800 to 1.500 with up to six decimals, which keeps out
+  1020 and degrees Plato, and `within` is at most 0.100. Temperatures are -999 to 999 with up to two
+  decimals. Years are 1970 to 9998, and a length of time is whole minutes, up to 10,000 years.
