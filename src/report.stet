@@ -85,7 +85,8 @@ fn steadiness(state: Tank, rule: Stability, local: Zone) -> List<Text> {
 fn last_reading(state: Tank, local: Zone) -> Text {
   last = state.log.last() else return "There are no readings yet."
   age = span_text(state.so_far.now - last.time)
-  "The last reading was SG {density_text(last.gravity)}, at {times.text(last.time, local)} ({age} ago)."
+  taken = times.text(last.time, local)
+  "The last reading was SG {density_text(last.gravity)}, at {taken} ({age} ago)."
 }
 
 fn step_table(state: Tank, local: Zone) -> Text {
