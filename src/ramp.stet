@@ -11,9 +11,12 @@ pub fn temperature_after(ramp: Ramp, from: Temperature, elapsed: Span) -> Temper
   claim if elapsed < ramp.first_wait {
     result == from
   } else {
-    (distance(from, result) - ramp.increment.units) * ramp.interval
+    ((result.units - from.units).abs() - ramp.increment.units) * ramp.interval
       <= ramp.increment.units * (elapsed - ramp.first_wait)
   }
+
+  // It doesn't lag either. It has made every move that's due, and no other.
+  claim is_on_course(ramp, from, elapsed, result)
 
   due = moves_due(ramp, elapsed) * ramp.increment.units
   change = Degrees.units(min(due, distance(from, ramp.target)))
@@ -23,6 +26,15 @@ pub fn temperature_after(ramp: Ramp, from: Temperature, elapsed: Span) -> Temper
 // Returns the minutes that the ramp takes. Its last move is smaller if a whole one would overshoot.
 pub fn length(ramp: Ramp, from: Temperature) -> Int {
   claim 0 <= result <= 1 << 52
+
+  // It ends with the first move that covers the whole way.
+  spec way = (ramp.target.units - from.units).abs()
+  claim if way == 0 { result == 0 }
+  claim every moves in 1..=way {
+    if (moves - 1) * ramp.increment.units < way <= moves * ramp.increment.units {
+      result == time_of_move(ramp, moves)
+    }
+  }
 
   if from == ramp.target { return 0 }
 
@@ -42,3 +54,28 @@ pub fn wait_for_next_move(ramp: Ramp, elapsed: Span) -> Period {
 
 // This is in hundredths of a degree.
 fn distance(a: Temperature, b: Temperature) -> Int { (a.units - b.units).abs() }
+
+// Moves are counted from 1.
+pub spec fn time_of_move(ramp: Ramp, move: Int) -> Int {
+  ramp.first_wait + (move - 1) * ramp.interval
+}
+
+// From each move until the next, the temperature is that many increments toward the target, or at
+// the target if that's nearer.
+pub spec fn is_on_course(
+  ramp: Ramp,
+  from: Temperature,
+  elapsed: Int,
+  reached: Temperature,
+) -> Bool {
+  (elapsed >= ramp.first_wait or reached == from) and every moves: Int {
+    if moves >= 1 and time_of_move(ramp, moves) <= elapsed < time_of_move(ramp, moves + 1) {
+      reached.units
+        == if ramp.target > from {
+          min(from.units + moves * ramp.increment.units, ramp.target.units)
+        } else {
+          max(from.units - moves * ramp.increment.units, ramp.target.units)
+        }
+    }
+  }
+}
