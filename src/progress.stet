@@ -32,8 +32,14 @@ pub fn follow(steps: Steps, start: Minute, log: [Reading], now: Minute) -> Progr
   Progress { began, now }
 }
 
-// Returns the temperature that the schedule calls for. The last one stays when it's finished.
+// Returns the temperature that the schedule calls for.
 pub fn temperature(steps: Steps, progress: Progress) -> Temperature {
+  claim is_called_for(steps, progress, result)
+
+  // The tank is never sent colder or warmer than anything on its tag.
+  claim any step in steps { min(step.temperature, step.final_temperature()) <= result }
+  claim any step in steps { max(step.temperature, step.final_temperature()) >= result }
+
   step = steps.get(progress.current()) else return steps[steps.size - 1].final_temperature()
   match step.work {
     :hold(_) => step.temperature
@@ -67,6 +73,20 @@ fn first_to_meet(condition: Condition, log: [Reading], earliest: Int) -> Size? {
     :below(limit) => log.find_where(each => each.time >= earliest and each.gravity < limit)
     :at_most(limit) => log.find_where(each => each.time >= earliest and each.gravity <= limit)
     :stable(rule) => stability.find_stable(log, rule, earliest)
+  }
+}
+
+// A hold keeps its own temperature, and a ramp's moves count from when its step began. A finished
+// schedule stays where its last step ended.
+pub spec fn is_called_for(steps: Steps, progress: Progress, degrees: Temperature) -> Bool {
+  current = progress.began.size - 1
+  is_finished = current >= steps.size
+  step = steps[if is_finished { steps.size - 1 } else { current }]
+  match step.work {
+    :hold(_) => degrees == step.temperature
+    :ramp(moving) if is_finished => degrees == moving.target
+    :ramp(moving) =>
+      ramp.is_on_course(moving, step.temperature, progress.now - progress.began[current], degrees)
   }
 }
 
