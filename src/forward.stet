@@ -1,5 +1,5 @@
 // Proves that steps advance in order, and never go backward.
-import ./progress { Progress, follow, is_end, is_history, meets }
+import ./progress { Progress, follow, is_end, is_history, may_end, meets }
 import ./readings { Reading, in_order }
 import ./schedule { Condition, Step, Steps }
 import ./times { Minute }
@@ -35,6 +35,42 @@ pub proof fn never_goes_back(
   }
 
   histories_agree(steps, log, before.began, after, before.current())
+}
+
+// Readings that were taken after a history's `now` don't alter it.
+pub proof fn history_stays(history: Progress, steps: [Step], log: [Reading], known: Size) {
+  require known <= log.size, in_order(log), is_history(history, steps, log[..known])
+  require every at in known..log.size { log[at].time > history.now }
+  claim is_history(history, steps, log)
+
+  spec current = history.current()
+  prove every step in 0..current {
+    is_end(steps[step], history.began[step], log, history.began[step + 1])
+  } by {
+    end_stays(steps[step], history.began[step], log, known, history.began[step + 1])
+  }
+
+  if current < steps.size {
+    wait_stays(steps[current], history.began[current], log, known, history.now)
+  }
+}
+
+proof fn wait_stays(step: Step, began: Int, log: [Reading], known: Size, now: Minute) {
+  require known <= log.size, every at in known..log.size { log[at].time > now }
+  require every time: Int { time > now or not may_end(step, began, log[..known], time) }
+  claim every time: Int { time > now or not may_end(step, began, log, time) }
+
+  if step.work is :hold(hold) and hold.until is some(condition) {
+    prove every at in 0..known {
+      log[at].time > now or not may_end(step, began, log[..known], log[at].time)
+    }
+
+    prove every at in 0..known {
+      meets(condition, log[..known], at) == meets(condition, log, at)
+    } by {
+      later_rows_are_ignored(condition, log, known, at)
+    }
+  }
 }
 
 // Steps that ended at their first chance ended at the same times in any history.

@@ -17,8 +17,14 @@ pub spec fn in_order(readings: [Reading]) -> Bool {
   }
 }
 
+// A schedule that starts at `first_time` misses no reading.
+pub spec fn has_none_before_first_time(log: TankLog) -> Bool {
+  every reading in log.readings { log.first_time is some(first) and first <= reading.time }
+}
+
 pub fn read_log(text: Str, local: Zone) -> TankLog {
   claim if succeeds { in_order(result.readings) }
+  claim if succeeds { has_none_before_first_time(result) }
 
   read_rows(text, local) catch csv.ParseError(e) {
     fail BadLog { line: e.line, message: "{e.kind.message()}" }
@@ -27,6 +33,7 @@ pub fn read_log(text: Str, local: Zone) -> TankLog {
 
 fn read_rows(text: Str, local: Zone) -> TankLog {
   claim if succeeds { in_order(result.readings) }
+  claim if succeeds { has_none_before_first_time(result) }
 
   var rows = csv.named_reader(text, ',')
   rows.rename_columns(name => name.trim().lower_ascii())
@@ -36,6 +43,8 @@ fn read_rows(text: Str, local: Zone) -> TankLog {
   var readings = List<Reading>(), first_time: Minute? = none, previous: Minute = 0
   while rows.next() {
     invariant in_order(readings) and every reading in readings { reading.time <= previous }
+    invariant if first_time is some(first) { first <= previous }
+    invariant every reading in readings { first_time is some(first) and first <= reading.time }
 
     // A spreadsheet saves an empty row as commas.
     if rows.row.all(cell => cell.is_blank()) { continue }

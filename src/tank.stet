@@ -1,7 +1,8 @@
 // A schedule and a log together, at one minute.
 import zone { Zone }
+import ./forward
 import ./handover
-import ./progress { Progress }
+import ./progress { Progress, is_history }
 import ./readings { Reading, TankLog, in_order }
 import ./schedule { Schedule }
 import ./times { Minute }
@@ -15,11 +16,29 @@ pub type NotStarted = no_start | starts_at(Minute)
 pub fn Tank.at(now: Minute, take plan: Schedule, log: TankLog) -> Tank {
   proved require in_order(log.readings)
 
+  // It starts when the line says, or else at the log's first row, and is only refused if that
+  // time is missing or still to come.
+  claim match (plan.start, log.first_time) {
+    (none, none) => fails :no_start
+    (some(start), _) | (none, some(start)) => if start > now {
+      fails :starts_at(start)
+    } else {
+      succeeds and result.so_far.began[0] == start
+    }
+  }
+
+  claim if succeeds { result.plan == old plan and result.so_far.now == now }
+  claim if succeeds { has_readings_so_far(result, log.readings) }
+
+  // Leaving out the later readings makes no difference to the steps.
+  claim if succeeds { is_history(result.so_far, plan.steps, log.readings) }
+
   start = plan.start else log.first_time else fail NotStarted.no_start
   if start > now { fail NotStarted.starts_at(start) }
 
   taken = log.readings.partition_point(reading => reading.time <= now)
   so_far = progress.follow(plan.steps, start, log.readings[..taken], now)
+  proof forward.history_stays(so_far, plan.steps, log.readings, taken)
   Tank { plan, log: log.readings[..taken], so_far, later_readings: log.readings.size - taken }
 }
 
@@ -27,4 +46,11 @@ pub fn Tank.at(now: Minute, take plan: Schedule, log: TankLog) -> Tank {
 pub fn Tank.remaining_line(self, local: Zone) -> Text {
   steps = handover.remaining(@plan.steps, @so_far)
   write.line(Schedule { start: @so_far.now, scale: @plan.scale, steps }, local)
+}
+
+// The tank has every reading up to its minute, in order, and has counted the others.
+pub spec fn has_readings_so_far(state: Tank, all: [Reading]) -> Bool {
+  state.log.size + state.later_readings == all.size
+    and state.log == all[..state.log.size]
+    and every at in 0..all.size { (at < state.log.size) == (all[at].time <= state.so_far.now) }
 }
