@@ -1,39 +1,42 @@
 // Proves that the remaining schedule does just what the original would have done.
 import ./forward
 import ./handover { remaining, rest_of }
-import ./progress { Progress, follow, is_end, is_history, may_end, temperature }
+import ./progress { Progress, is_end, is_history, may_end, temperature }
 import ./ramp
 import ./readings { Reading, in_order }
 import ./schedule { Ramp, Step, Steps }
 import ./times { Minute }
 import ./units { Span, Temperature }
 
-// The tank is handed over at `now`, when the log is `log[..known]`. At any later time, the
+// The tank is handed over at `so_far`, when the log is `log[..known]`. At any later time, the
 // remaining schedule calls for the same temperature as the original, and each step after the
 // handover has begun at the same minute.
 pub proof fn handover_changes_nothing(
   steps: Steps,
-  start: Minute,
   log: [Reading],
   known: Size,
-  now: Minute,
-  later: Minute,
+  so_far: Progress,
+  original: Progress,
+  resumed: Progress,
 ) {
-  require start <= now <= later, known <= log.size, in_order(log)
-  require every at in known..log.size { log[at].time >= now }
-
-  spec so_far = follow(steps, start, log[..known], now)
+  spec now = so_far.now
+  spec later = original.now
   spec done = so_far.current()
   spec rest = remaining(steps, so_far)
-  spec original = follow(steps, start, log, later)
-  spec resumed = follow(rest, now, log, later)
+
+  require now <= later, known <= log.size, in_order(log)
+  require every at in known..log.size { log[at].time >= now }
+  require is_history(so_far, steps, log[..known])
+  require is_history(original, steps, log), original.began[0] == so_far.began[0]
+  require is_history(resumed, rest, log), resumed.began[0] == now, resumed.now == later
+
   claim temperature(rest, resumed) == temperature(steps, original)
   claim if done < steps.size {
     done + resumed.current() == original.current()
       and every step in 1..=resumed.current() { resumed.began[step] == original.began[done + step] }
   }
 
-  forward.never_goes_back(steps, start, log, known, now, later)
+  forward.never_goes_back(steps, log, known, so_far, original)
   if done < steps.size {
     ends_alike(steps[done], so_far.began[done], log, known, now)
     prove not may_end(steps[done], so_far.began[done], log[..known], now)

@@ -12,19 +12,17 @@ pub proof fn steps_begin_in_order(steps: Steps, start: Minute, log: [Reading], n
 }
 
 // Once a step has begun, no passing of time or new row in the log changes that, or when it began.
-// `log[..known]` is the log as it was at `now`.
+// `log[..known]` is the log as it was for `before`.
 pub proof fn never_goes_back(
   steps: Steps,
-  start: Minute,
   log: [Reading],
   known: Size,
-  now: Minute,
-  later: Minute,
+  before: Progress,
+  after: Progress,
 ) {
-  require start <= now <= later, known <= log.size, in_order(log)
-
-  spec before = follow(steps, start, log[..known], now)
-  spec after = follow(steps, start, log, later)
+  require known <= log.size, in_order(log)
+  require is_history(before, steps, log[..known]), is_history(after, steps, log)
+  require before.began[0] == after.began[0], before.now <= after.now
   claim after.current() >= before.current()
   claim every step in 0..=before.current() { after.began[step] == before.began[step] }
 

@@ -42,11 +42,13 @@ pub fn Tank.at(now: Minute, take plan: Schedule, log: TankLog) -> Tank {
   Tank { plan, log: log.readings[..taken], so_far, later_readings: log.readings.size - taken }
 }
 
-// The line says when it starts, so the next shift can follow it through the same log.
-pub fn Tank.remaining_line(self, local: Zone) -> Text {
+// It says when it starts, so the next shift can follow it through the same log.
+pub fn Tank.remaining(self) -> Schedule {
   steps = handover.remaining(@plan.steps, @so_far)
-  write.line(Schedule { start: @so_far.now, scale: @plan.scale, steps }, local)
+  Schedule { start: @so_far.now, scale: @plan.scale, steps }
 }
+
+pub fn Tank.remaining_line(self, local: Zone) -> Text { write.line(@remaining(), local) }
 
 // The tank has every reading up to its minute, in order, and has counted the others.
 pub spec fn has_readings_so_far(state: Tank, all: [Reading]) -> Bool {

@@ -1,0 +1,76 @@
+// Proves what two runs of the program have in common. forward.stet and faithful.stet prove these
+// rules of the steps, and here they're carried over to `Tank.at`, which the commands call.
+import ./faithful
+import ./forward
+import ./progress { temperature }
+import ./readings { TankLog, in_order }
+import ./schedule { Schedule }
+import ./tank { Tank }
+import ./times { Minute }
+
+// `log` is `earlier` with any rows added at its end.
+spec fn has_grown_from(log: TankLog, earlier: TankLog) -> Bool {
+  earlier.readings.size <= log.readings.size
+    and earlier.readings == log.readings[..earlier.readings.size]
+    and (earlier.first_time is none or earlier.first_time == log.first_time)
+}
+
+// A later run on the same line isn't refused, and shows each step that had begun as it was.
+pub proof fn later_run_never_goes_back(
+  plan: Schedule,
+  earlier: TankLog,
+  log: TankLog,
+  now: Minute,
+  later: Minute,
+) {
+  require now <= later, in_order(log.readings), has_grown_from(log, earlier)
+  claim if Tank.at(now, plan, earlier) returns before {
+    after = Tank.at(later, plan, log)
+    after.so_far.current() >= before.so_far.current()
+      and every step in 0..=before.so_far.current() {
+        after.so_far.began[step] == before.so_far.began[step]
+      }
+  }
+
+  spec known = earlier.readings.size
+  if Tank.at(now, plan, earlier) returns before {
+    after = Tank.at(later, plan, log)
+    forward.never_goes_back(plan.steps, log.readings, known, before.so_far, after.so_far)
+  }
+}
+
+// The next shift's run on the remaining schedule isn't refused. It calls for the same temperature
+// as a run on the original, and has begun the same steps since the handover, at the same minutes.
+pub proof fn next_shift_agrees(
+  plan: Schedule,
+  earlier: TankLog,
+  log: TankLog,
+  now: Minute,
+  later: Minute,
+) {
+  require now <= later, in_order(log.readings), has_grown_from(log, earlier)
+  require every at in earlier.readings.size..log.readings.size { log.readings[at].time >= now }
+  claim if Tank.at(now, plan, earlier) returns handed_over {
+    done = handed_over.so_far.current()
+    original = Tank.at(later, plan, log)
+    resumed = Tank.at(later, handed_over.remaining(), log)
+    resumed.plan.scale == plan.scale
+      and temperature(resumed.plan.steps, resumed.so_far)
+        == temperature(plan.steps, original.so_far)
+      and if done < plan.steps.size {
+        done + resumed.so_far.current() == original.so_far.current()
+          and every step in 1..=resumed.so_far.current() {
+            resumed.so_far.began[step] == original.so_far.began[done + step]
+          }
+      }
+  }
+
+  spec known = earlier.readings.size
+  if Tank.at(now, plan, earlier) returns handed_over {
+    original = Tank.at(later, plan, log).so_far
+    resumed = Tank.at(later, handed_over.remaining(), log).so_far
+    faithful.handover_changes_nothing(
+      plan.steps, log.readings, known, handed_over.so_far, original, resumed,
+    )
+  }
+}
