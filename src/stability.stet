@@ -1,7 +1,8 @@
 // Decides when gravity has stopped moving.
+import cost
 import ./readings { Reading, in_order }
 import ./schedule { Stability }
-import ./units { Gravity }
+import ./units { Density, Gravity }
 
 // The readings from `first` to `last` agree with each other, and have no gap that's too long.
 pub spec fn is_steady(log: [Reading], first: Int, last: Int, rule: Stability) -> Bool {
@@ -30,25 +31,108 @@ pub fn find_stable(log: [Reading], rule: Stability, earliest: Int) -> Size? {
     log[at].time < earliest or not is_stable(log, at, rule)
   }
 
-  opening = log.partition_point(reading => reading.time < earliest)
-  if opening == log.size { return none }
+  // Its work is in proportion to the log, whatever the readings and however long the period.
+  claim cost.steps() <= 40 * log.size + 100
 
-  var last = opening, run = longest_run(log, opening, rule)
-  while log[last].time - log[run.first].time < rule.period {
-    invariant opening <= last < log.size and is_longest_run(run, log, last, rule)
+  var last = log.partition_point(reading => reading.time < earliest)
+  spec var behind = 0
+  while last < log.size {
+    invariant 0 <= behind <= last
+    invariant last == log.size
+      or is_stable(log, last, rule)
+      or not is_steady(log, behind - 1, last, rule)
+    invariant cost.steps() <= 15 * (behind + last) + 80
+    invariant 0 <= last <= log.size and every at in last..log.size { log[at].time >= earliest }
     invariant every at in 0..last { log[at].time < earliest or not is_stable(log, at, rule) }
 
-    last += 1
-    reading = log.get(last) else return none
-
-    // Most readings fall inside the run's range, so a long log takes few searches backward.
-    is_inside = run.lowest <= reading.gravity <= run.highest
-    if not is_inside or reading.time - log[last - 1].time > rule.max_gap {
-      run = longest_run(log, last, rule)
-    }
+    first = longest_run(log, last, rule).first
+    if log[last].time - log[first].time >= rule.period { return last }
+    spec behind = last + 1
+    last = skip_unstable(log, first, last, rule)
   }
 
-  last
+  none
+}
+
+// Slides the longest run that ends at `pivot` forward, until it spans the period or has left
+// `pivot` behind. So the next search backward either ends the hunt or covers only new readings.
+fn skip_unstable(log: [Reading], first: Size, pivot: Size, rule: Stability) -> Size {
+  require first <= pivot < log.size
+  proved require in_order(log)
+  proved require is_steady(log, first, pivot, rule) and not is_steady(log, first - 1, pivot, rule)
+  claim pivot < result <= log.size
+  claim every at in pivot + 1..result { not is_stable(log, at, rule) }
+  claim result == log.size
+    or is_stable(log, result, rule)
+    or not is_steady(log, pivot, result, rule)
+  claim cost.steps() <= 10 * (result - first)
+
+  // The run's range is that of its part up to `pivot` joined with that of its part since.
+  up_to_pivot = ranges_back(log, first, pivot)
+  var since_pivot = Range.of(log[pivot]), start = first
+  for last in pivot + 1..log.size {
+    invariant first <= start <= pivot
+    invariant cost.steps() <= 6 * (pivot + 1 - first) + 2 * (start - first) + 2 * (last - pivot - 1)
+    invariant is_range(since_pivot, log, pivot, last - 1)
+    invariant is_steady(log, start, last - 1, rule)
+      and not is_steady(log, start - 1, last - 1, rule)
+    invariant every at in pivot + 1..last { not is_stable(log, at, rule) }
+
+    if log[last].time - log[last - 1].time > rule.max_gap { return last }
+    since_pivot = since_pivot.join(Range.of(log[last]))
+    if since_pivot.width() > rule.tolerance { return last }
+
+    while up_to_pivot[pivot - start].join(since_pivot).width() > rule.tolerance {
+      invariant first <= start <= pivot and not is_steady(log, start - 1, last, rule)
+      invariant is_steady(log, start, last - 1, rule)
+
+      invariant cost.steps()
+        <= 6 * (pivot + 1 - first) + 2 * (start - first) + 2 * (last - pivot - 1) + 1
+
+      start += 1
+    }
+
+    if log[last].time - log[start].time >= rule.period { return last }
+  }
+
+  log.size
+}
+
+data Range { lowest: Gravity, highest: Gravity }
+
+fn Range.of(reading: Reading) -> Range {
+  Range { lowest: reading.gravity, highest: reading.gravity }
+}
+
+fn Range.join(self, other: Range) -> Range {
+  Range { lowest: min(@lowest, other.lowest), highest: max(@highest, other.highest) }
+}
+
+fn Range.width(self) -> Density { @highest - @lowest }
+
+spec fn is_range(range: Range, log: [Reading], first: Int, last: Int) -> Bool {
+  0 <= first <= last < log.size
+    and (every at in first..=last { range.lowest <= log[at].gravity <= range.highest })
+    and (any at in first..=last { log[at].gravity == range.lowest })
+    and any at in first..=last { log[at].gravity == range.highest }
+}
+
+// Returns the range of each stretch that ends at `last`, shortest first.
+fn ranges_back(log: [Reading], first: Size, last: Size) -> List<Range> {
+  require first <= last < log.size
+  claim result.size == last - first + 1
+  claim cost.steps() <= 6 * (last + 1 - first)
+  claim every back in 0..result.size { is_range(result[back], log, last - back, last) }
+
+  var ranges: List<Range> = [Range.of(log[last])]
+  for back in 1..last - first + 1 {
+    invariant ranges.size == back
+    invariant every done in 0..back { is_range(ranges[done], log, last - done, last) }
+
+    ranges.push(ranges[back - 1].join(Range.of(log[last - back])))
+  }
+
+  ranges
 }
 
 // Steady readings, from the position `first` on.
@@ -65,6 +149,7 @@ spec fn is_longest_run(run: Run, log: [Reading], last: Int, rule: Stability) -> 
 pub fn longest_run(log: [Reading], last: Size, rule: Stability) -> Run {
   require last < log.size
   claim is_longest_run(result, log, last, rule)
+  claim cost.steps() <= last + 1 - result.first
 
   var run = Run { first: last, lowest: log[last].gravity, highest: log[last].gravity }
   while run.first > 0 {

@@ -32,3 +32,9 @@ test "the reading that covers the period's start has to agree too" {
 test "readings before the earliest time count toward a later one" {
   expect first_stable([(0, 1.010), (1440, 1.010), (2880, 1.010), (2881, 1.010)], 2881) == 3
 }
+
+test "a run that has shed its oldest readings can still become stable" {
+  drift: List<(Int, Gravity)> = [(0, 1.012), (600, 1.0115), (1200, 1.011), (2400, 1.0105)]
+  expect first_stable(drift + [(3479, 1.0105), (3480, 1.0105)], 1200) == 5
+  expect first_stable(drift + [(3480, 1.010), (4079, 1.010), (4080, 1.010)], 1200) == 6
+}

@@ -23,19 +23,37 @@ expect_line 'At 2027-01-07 19:59: step 1 of 2. The tank should be at 21C.'
 "$PROGRAM" follow "$left" - --at '2027-01-07 20:00' < tank.csv > out
 expect_line 'At 2027-01-07 20:00: finished. The tank should be at 2C.'
 
-# A reading every minute for a year. Gravity drifts just too fast to be stable for 48 hours, and
-# every other reading is a new low, which makes the search for stability work hardest.
-awk 'BEGIN {
-  split("31 28 31 30 31 30 31 31 30 31 30 31", days)
-  print "time,sg"
-  for (month = 1; month <= 12; month++)
-    for (day = 1; day <= days[month]; day++)
-      for (minute = 0; minute < 1440; minute++)
-        printf "2027-%02d-%02d %02d:%02d,1.%06d\n", month, day, minute / 60, minute % 60,
-          300000 - int((row++) / 2)
-}' > year.csv
+# Prints a reading for every minute of a year. Gravity starts at 1 and $1 millionths, and falls by
+# a millionth every $2 minutes.
+falling_year() {
+  awk -v start="$1" -v minutes="$2" 'BEGIN {
+    split("31 28 31 30 31 30 31 31 30 31 30 31", days)
+    print "time,sg"
+    for (month = 1; month <= 12; month++)
+      for (day = 1; day <= days[month]; day++)
+        for (minute = 0; minute < 1440; minute++)
+          printf "2027-%02d-%02d %02d:%02d,%.6f\n", month, day, minute / 60, minute % 60,
+            1 + (start - int((row++) / minutes)) / 1000000
+  }'
+}
+
+# Each run below takes well under a second of CPU time, so this only stops one that has gone wrong.
+ulimit -t 15
+
+# Gravity drifts too fast to be stable for 48 hours.
+falling_year 300000 2 > year.csv
 "$PROGRAM" follow '18C hold stable 48h; drop 2' year.csv --at '2027-12-31 23:59' > out
 expect_line 'Readings have been steady for 33h21m, and 48h is needed.'
+
+# Every reading is a new low, and ends a steady run of 100,000 minutes. A search that went back over
+# the run at each one took up to a minute. The last two periods are either side of the run's length.
+falling_year 499999 1 > year.csv
+"$PROGRAM" follow '18C hold stable 200d within 0.1; drop 2' year.csv --at '2027-12-31 23:59' > out
+expect_line 'Readings have been steady for 69d10h40m, and 200d is needed.'
+"$PROGRAM" follow '18C until stable 100001m within 0.1' year.csv --at '2027-12-31 23:59' > out
+expect_line 'Readings have been steady for 69d10h40m, and 69d10h41m is needed.'
+"$PROGRAM" follow '18C until stable 100000m within 0.1' year.csv --at '2027-03-11 10:40' > out
+expect_line 'At 2027-03-11 10:40: finished. The tank should be at 18C.'
 
 # A line that's nearly as long as one argument can be.
 long=$(awk 'BEGIN { printf "18C"; for (step = 0; step < 12000; step++) printf "; hold 1m" }')
