@@ -47,28 +47,6 @@ pub proof fn history_stays(history: Progress, steps: [Step], log: [Reading], kno
   } by {
     end_stays(steps[step], history.began[step], log, known, history.began[step + 1])
   }
-
-  if current < steps.size {
-    wait_stays(steps[current], history.began[current], log, known, history.now)
-  }
-}
-
-proof fn wait_stays(step: Step, began: Int, log: [Reading], known: Size, now: Minute) {
-  require known <= log.size, every at in known..log.size { log[at].time > now }
-  require every time: Int { time > now or not may_end(step, began, log[..known], time) }
-  claim every time: Int { time > now or not may_end(step, began, log, time) }
-
-  if step.work is :hold(hold) and hold.until is some(condition) {
-    prove every at in 0..known {
-      log[at].time > now or not may_end(step, began, log[..known], log[at].time)
-    }
-
-    prove every at in 0..known {
-      meets(condition, log[..known], at) == meets(condition, log, at)
-    } by {
-      later_rows_are_ignored(condition, log, known, at)
-    }
-  }
 }
 
 // Steps that ended at their first chance ended at the same times in any history.

@@ -44,7 +44,6 @@ fn read_rows(text: Str, local: Zone) -> TankLog {
   while rows.next() {
     invariant in_order(readings) and every reading in readings { reading.time <= previous }
     invariant if first_time is some(first) { first <= previous }
-    invariant every reading in readings { first_time is some(first) and first <= reading.time }
 
     // A spreadsheet saves an empty row as commas.
     if rows.row.all(cell => cell.is_blank()) { continue }

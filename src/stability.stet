@@ -37,13 +37,15 @@ pub fn find_stable(log: [Reading], rule: Stability, earliest: Int) -> Size? {
   var last = log.partition_point(reading => reading.time < earliest)
   spec var behind = 0
   while last < log.size {
+    // No chance has been missed so far.
+    invariant every at in 0..last { log[at].time < earliest or not is_stable(log, at, rule) }
+
+    // Only a search that succeeds can go back past `behind`, so few readings are visited again.
     invariant 0 <= behind <= last
     invariant last == log.size
       or is_stable(log, last, rule)
       or not is_steady(log, behind - 1, last, rule)
     invariant cost.steps() <= 15 * (behind + last) + 80
-    invariant 0 <= last <= log.size and every at in last..log.size { log[at].time >= earliest }
-    invariant every at in 0..last { log[at].time < earliest or not is_stable(log, at, rule) }
 
     first = longest_run(log, last, rule).first
     if log[last].time - log[first].time >= rule.period { return last }
@@ -55,7 +57,7 @@ pub fn find_stable(log: [Reading], rule: Stability, earliest: Int) -> Size? {
 }
 
 // Slides the longest run that ends at `pivot` forward, until it spans the period or has left
-// `pivot` behind. So the next search backward either ends the hunt or covers only new readings.
+// `pivot` behind. So the next search backward either succeeds or covers only new readings.
 fn skip_unstable(log: [Reading], first: Size, pivot: Size, rule: Stability) -> Size {
   require first <= pivot < log.size
   proved require in_order(log)
@@ -71,12 +73,10 @@ fn skip_unstable(log: [Reading], first: Size, pivot: Size, rule: Stability) -> S
   up_to_pivot = ranges_back(log, first, pivot)
   var since_pivot = Range.of(log[pivot]), start = first
   for last in pivot + 1..log.size {
-    invariant first <= start <= pivot
     invariant cost.steps() <= 6 * (pivot + 1 - first) + 2 * (start - first) + 2 * (last - pivot - 1)
     invariant is_range(since_pivot, log, pivot, last - 1)
     invariant is_steady(log, start, last - 1, rule)
       and not is_steady(log, start - 1, last - 1, rule)
-    invariant every at in pivot + 1..last { not is_stable(log, at, rule) }
 
     if log[last].time - log[last - 1].time > rule.max_gap { return last }
     since_pivot = since_pivot.join(Range.of(log[last]))
@@ -85,9 +85,6 @@ fn skip_unstable(log: [Reading], first: Size, pivot: Size, rule: Stability) -> S
     while up_to_pivot[pivot - start].join(since_pivot).width() > rule.tolerance {
       invariant first <= start <= pivot and not is_steady(log, start - 1, last, rule)
       invariant is_steady(log, start, last - 1, rule)
-
-      invariant cost.steps()
-        <= 6 * (pivot + 1 - first) + 2 * (start - first) + 2 * (last - pivot - 1) + 1
 
       start += 1
     }
@@ -98,6 +95,7 @@ fn skip_unstable(log: [Reading], first: Size, pivot: Size, rule: Stability) -> S
   log.size
 }
 
+// The lowest and the highest of some readings.
 data Range { lowest: Gravity, highest: Gravity }
 
 fn Range.of(reading: Reading) -> Range {
@@ -126,9 +124,6 @@ fn ranges_back(log: [Reading], first: Size, last: Size) -> List<Range> {
 
   var ranges: List<Range> = [Range.of(log[last])]
   for back in 1..last - first + 1 {
-    invariant ranges.size == back
-    invariant every done in 0..back { is_range(ranges[done], log, last - done, last) }
-
     ranges.push(ranges[back - 1].join(Range.of(log[last - back])))
   }
 
