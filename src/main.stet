@@ -53,7 +53,7 @@ fn run(command: Command, local: Zone) -> Text {
 
 fn read_tank(line: Str, file: cli.FileOrDash, when: When, local: Zone) -> Tank {
   plan = read_line(line, local)
-  log = readings.read_log(read_text(file), local) catch readings.BadLog(e) {
+  log = readings.read_log(read_bytes(file), local) catch readings.BadLog(e) {
     fail mistake("line {e.line} of the log: {e.message}")
   }
 
@@ -70,9 +70,8 @@ fn why_not_started(reason: tank.NotStarted, now: Minute, local: Zone) -> Text {
   }
 }
 
-fn read_text(file: cli.FileOrDash) -> Text {
-  bytes = io.reader_or_stdin(file.path()).read_all() catch e { fail misuse("{e}") }
-  bytes.into_text() else fail mistake("the log isn't UTF-8 text")
+fn read_bytes(file: cli.FileOrDash) -> List<u8> {
+  io.reader_or_stdin(file.path()).read_all() catch e { fail misuse("{e}") }
 }
 
 fn read_now(when: When, local: Zone) -> Minute {

@@ -118,7 +118,11 @@ test "refuses a log that it can't follow" with scenarios {
     expect run_command(command, input: "time,sg\n2027-01-01 08:00,12.5\n") == refuses(
       "line 2 of the log: expected a gravity from 0.800 to 1.500, with at most six decimals"
     )
-    expect run_command(command, input: [0xff]) == refuses("the log isn't UTF-8 text")
+    expect run_command(command, input: [0xff])
+      == refuses("line 1 of the log: this isn't UTF-8 text")
+    latin1 = concat(["time,sg,note\n2027-01-01 08:00,1.050,\n2027-01-01 09:00,,18", [0xb0], "C\n"])
+    expect run_command(command, input: latin1)
+      == refuses("line 3 of the log: this isn't UTF-8 text")
     expect run_command(command, input: "time,sg\n") == refuses(
       "the log has no rows, so begin the line with its start, as in 'from 2027-01-02 08:00; ...'"
     )

@@ -22,13 +22,22 @@ pub spec fn has_none_before_first_time(log: TankLog) -> Bool {
   every reading in log.readings { log.first_time is some(first) and first <= reading.time }
 }
 
-pub fn read_log(text: Str, local: Zone) -> TankLog {
+pub fn read_log(bytes: [u8], local: Zone) -> TankLog {
   claim if succeeds { in_order(result.readings) }
   claim if succeeds { has_none_before_first_time(result) }
 
-  read_rows(text, local) catch csv.ParseError(e) {
+  read_rows(read_text(bytes), local) catch csv.ParseError(e) {
     fail BadLog { line: e.line, message: "{e.kind.message()}" }
   }
+}
+
+fn read_text(bytes: [u8]) -> Str {
+  if bytes.find_invalid_utf8() is some(at) {
+    line = 1 + bytes[..at].count(byte => byte == '\n')
+    fail BadLog { line, message: "this isn't UTF-8 text" }
+  }
+
+  bytes.utf8() else panic("every byte is valid")
 }
 
 fn read_rows(text: Str, local: Zone) -> TankLog {

@@ -38,3 +38,32 @@ test "a log runs on through the hour that the clocks repeat" {
   log = read_log("time,sg\n2027-10-31 02:45,1.010\n2027-10-31 02:00,1.010\n", berlin)
   expect log.readings[1].time - log.readings[0].time == 15
 }
+
+// What a spreadsheet may save between two rows of a log.
+table Filler | text: Str                       | lines: Int {
+  blank_line | "\n"                            | 1
+  empty_row  | ",,\r\n"                        | 1
+  reading    | "2027-01-05 08:00,1.050,18°C\n" | 1
+  long_note  | "2027-01-05 08:00,,\"raised,\r\nthen tasted\"\r\n" | 2
+}
+
+test "a mistake's line is counted through whatever comes before it" (fillers: List<Filler>) {
+  mistake = each(
+    concat(["2027-01-05 09:00,1.050,18", [0xb0], "C\n"]),
+    concat([[0xb0], "\n"]),
+    concat(["2027-01-05 09:00,1.050,18", [0xc2]]),
+    concat(["2027-01-05 09:00,1050,\n"]),
+    concat(["2027-01-05,1.050,\n"]),
+    concat(["2027-01-05 09:00,1.050\n"]),
+    concat(["2027-01-05 09:00,1.050,\"unclosed\n\n"]),
+  )
+  before = "\u{feff}time,sg,note\n" + fillers.map(filler => filler.text).join("")
+  expect read_utc(before).readings.size == fillers.count(filler => filler is :reading)
+
+  _ = read_log(concat([before, mistake]), Zone.new_utc()) catch e {
+    expect e.line == 2 + fillers.sum(filler => filler.lines)
+    return
+  }
+
+  panic("the log was accepted")
+}
