@@ -88,10 +88,16 @@ fn read_line(line: Str, local: Zone) -> Schedule {
   parse.parse(line, local) catch e { fail mistake(pointing_at(line, e)) }
 }
 
-// Shows the message, and then the line with a caret under the mistake.
+// Shows the message, and then the line with a caret under the mistake. Tabs and line breaks are
+// shown as spaces, so that the whole line is there and the caret lines up.
 fn pointing_at(line: Str, error: scan.ParseError) -> Text {
-  shown = line.lines().get(error.line - 1) else ""
-  "{error.message}\n  {shown.replace("\t", " ")}\n  {" ".repeat(error.column - 1)}^"
+  var shown = ""
+  for character in line.chars {
+    shown.push_char(if character.is_space() { ' ' } else { character })
+  }
+
+  indent = " ".repeat(line.first_bytes(error.offset).char_count())
+  "{error.message}\n  {shown}\n  {indent}^"
 }
 
 fn complain(exit_code: u8, message: Str) -> u8 {

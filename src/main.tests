@@ -60,6 +60,17 @@ test "points at a mistake in the line" with scenarios {
   })
 }
 
+test "points at a mistake that comes after a tab or a line break" with scenarios {
+  space = each("\t", "\n", "\r")
+  message = "expected a time in whole minutes, such as 48h or 2d4h30m"
+  with_tool(() => {
+    expect run_command("explain '18C;{space}hold x'")
+      == refuses("{message}\n  18C; hold x\n            ^")
+    expect run_command("explain '18C; hold{space}'")
+      == refuses("{message}\n  18C; hold \n            ^")
+  })
+}
+
 test "follows the spec's tag through a log" with scenarios {
   expected = """
     At 2027-01-04 14:37: step 2 of 4. The tank should be at 19C.
