@@ -1,6 +1,6 @@
 // Compares the program with a brewer who watches the tank minute by minute. The model is written
 // from README.md's words, and calls none of the program's code. Its numbers are small, so that
-// readings, gaps and the ends of steps often fall on the same minute.
+// readings, gaps, the ends of steps and a change of the clocks often fall on the same minute.
 import ./parse
 import ./readings
 
@@ -24,13 +24,27 @@ type Rows = List<Row> where it.size <= 20
 
 const last_minute = 59
 
-fn clock(minute: Int) -> Text {
-  "1970-01-01 {(minute / 60).zero_pad(2)}:{(minute % 60).zero_pad(2)}"
+// At the minute `change` since 1970, the cellar's clocks reach `hour` and move by `jump` minutes.
+table Cellar    | rule: Str                        | date: Str    | change: Minute | hour: Int | jump: Int {
+  utc           | "UTC0"                           | "1970-01-01" | 60             | 1         | 0
+  berlin_spring | "CET-1CEST,M3.5.0,M10.5.0/3"     | "2027-03-28" | 30_103_260     | 2         | 60
+  berlin_autumn | "CET-1CEST,M3.5.0,M10.5.0/3"     | "2027-10-31" | 30_415_740     | 3         | -60
+  boston_autumn | "EST5EDT,M3.2.0,M11.1.0"         | "2027-11-07" | 30_426_120     | 2         | -60
+  lord_howe     | "LST-10:30LDT-11,M10.1.0,M4.1.0" | "2027-04-04" | 30_112_740     | 2         | -30
+}
+
+// How many minutes before the change the tank starts.
+type Lead = Int where 1 <= it <= 15
+
+// What the cellar's clocks show, at a minute that's counted from the change.
+fn Cellar.clock(self, minute: Int) -> Text {
+  shown = @hour * 60 + minute + if minute >= 0 { @jump } else { 0 }
+  "{@date} {(shown / 60).zero_pad(2)}:{(shown % 60).zero_pad(2)}"
 }
 
 // Each order is one step, after a first that sets 3C.
 fn tag_for(orders: [Order]) -> Text {
-  var tag = "from {clock(0)}; 3C", degrees = 3
+  var tag = "3C", degrees = 3
   for order in orders {
     tag.add("; ")
     tag.add(match order {
@@ -95,28 +109,38 @@ fn looks_stable(seen: [Sample], period: Int, gap: Int) -> Bool {
 test "matches the model, with the first tag and with a new one every minute" (
   orders: Orders,
   rows: Rows,
+  lead: Lead,
+  has_from: Bool,
 ) {
-  utc = Zone.new_utc()
-  var samples = List<Sample>(), csv = "time,sg\n", taken = 0
+  cellar = each(Cellar.all)
+  local = zone.parse_posix(cellar.rule) else panic("that's a valid rule")
+  start = cellar.change - lead
+
+  // The log opens with a row that has no gravity. If the tag has a `from`, that row is earlier.
+  opened = cellar.clock(if has_from { -lead - 1 } else { -lead })
+  tag = if has_from { "from {cellar.clock(-lead)}; {tag_for(orders)}" } else { tag_for(orders) }
+  var samples = List<Sample>(), csv = "time,sg\n{opened},\n", taken = 0
   for row in rows {
     taken += row.wait
     samples.push(Sample { minute: taken, points: row.points })
-    csv.add("{clock(taken)},1.01{row.points}\n")
+    csv.add("{cellar.clock(taken - lead)},1.01{row.points}\n")
   }
 
-  log = readings.read_log(csv, utc)
-  plan = parse.parse(tag_for(orders))
-  var brewer = Brewer {}, handed_over = tag_for(orders)
+  log = readings.read_log(csv, local)
+  plan = parse.parse(tag, local)
+  var brewer = Brewer {}, handed_over = tag
   for minute in 0..=last_minute {
     brewer.seen = samples.filter(sample => sample.minute <= minute)
     brewer.watch(orders, minute)
 
-    state = Tank.at(minute, plan, log)
-    expect state.so_far.began.map(time => Int(time)) == brewer.began
+    state = Tank.at(start + minute, plan, log)
+    expect state.so_far.began.map(time => time - start) == brewer.began
     expect progress.temperature(plan.steps, state.so_far).units == brewer.degrees * 100
 
-    handed_over = Tank.at(minute, parse.parse(handed_over), log).remaining_line(utc)
-    expect handed_over == state.remaining_line(utc)
-    expect parse.parse(handed_over).steps[0].temperature.units == brewer.degrees * 100
+    handed_over =
+      Tank.at(start + minute, parse.parse(handed_over, local), log).remaining_line(local)
+    expect handed_over == state.remaining_line(local)
+    expect handed_over.starts_with("from {cellar.clock(minute - lead)}")
+    expect parse.parse(handed_over, local).steps[0].temperature.units == brewer.degrees * 100
   }
 }
