@@ -30,3 +30,26 @@ test "a repeated hour follows the time before it, and is written with its offset
 test "a time reads back to the minute" (minute: Minute) {
   expect read(text(minute, berlin()), berlin()) == minute
 }
+
+// Most of these times are changes of the clocks. The last two offsets have seconds, as Liberia's
+// did until 1972.
+test "every minute near an awkward time reads back" {
+  (rule, awkward) = each(
+    ("CET-1CEST,M3.5.0,M10.5.0/3", "2027-03-28 01:00Z"),
+    ("CET-1CEST,M3.5.0,M10.5.0/3", "2027-10-31 01:00Z"),
+    ("NST3:30NDT,M3.2.0,M11.1.0", "2027-11-07 04:30Z"),
+    ("CST5CDT,M3.2.0/0,M11.1.0/1", "2027-03-14 05:00Z"),
+    ("AAA0BBB-2,M3.5.0/1,M10.5.0/3", "2027-10-31 01:00Z"),
+    ("MMT0:44:30", "1972-01-06 12:00Z"),
+    ("AAA0:44:30BBB,M3.5.0,M10.5.0/3", "2027-10-31 02:44Z"),
+  )
+  local = zone.parse_posix(rule) else panic("that's a valid rule")
+  middle = read(awkward, local)
+  for minute in middle - 150..=middle + 150 { expect read(text(minute, local), local) == minute }
+}
+
+test "the first and last minutes read back, where the clocks show another year" {
+  local = zone.parse_posix(each("AAA12", "BBB-14")) else panic("that's a valid rule")
+  minute = each(0, 4_222_846_079)
+  expect read(text(minute, local), local) == minute
+}
