@@ -2,6 +2,7 @@
 import zone { Zone }
 import ./forward
 import ./handover
+import ./parse
 import ./progress { Progress, is_history }
 import ./readings { Reading, TankLog, in_order }
 import ./schedule { Schedule }
@@ -48,7 +49,17 @@ pub fn Tank.remaining(self) -> Schedule {
   Schedule { start: @so_far.now, scale: @plan.scale, steps }
 }
 
-pub fn Tank.remaining_line(self, local: Zone) -> Text { write.line(@remaining(), local) }
+// The proofs are about the remaining schedule, but the next shift only gets this line. So it's read
+// back, and a bug in writing or parsing stops the program before a wrong line is handed over.
+pub fn Tank.remaining_line(self, local: Zone) -> Text {
+  claim parse.parse(result, local) == @remaining()
+
+  rest = @remaining()
+  line = write.line(rest, local)
+  read_back = parse.parse(line, local) catch _ { panic("the remaining line can't be read back") }
+  if read_back != rest { panic("the remaining line reads back as another schedule") }
+  line
+}
 
 // The tank has every reading up to its minute, in order, and has counted the others.
 pub spec fn has_readings_so_far(state: Tank, all: [Reading]) -> Bool {

@@ -12,12 +12,14 @@ test "a tidy line is written as it was" {
 }
 
 test "any schedule reads back the same" (plan: Schedule) {
-  written = line(plan, Zone.new_utc())
+  rule = each("UTC0", "CET-1CEST,M3.5.0,M10.5.0/3", "NST3:30NDT,M3.2.0,M11.1.0")
+  local = zone.parse_posix(rule) else panic("that's a valid rule")
+  written = line(plan, local)
 
   // Nothing makes a ramp that's already at its target, and the parser refuses one.
   if plan.steps.any(step => step.work is :ramp(ramp) and ramp.target == step.temperature) {
-    expect parse(written) fails scan.ParseError { .. }
+    expect parse(written, local) fails scan.ParseError { .. }
   } else {
-    expect parse(written) == plan
+    expect parse(written, local) == plan
   }
 }
