@@ -201,6 +201,14 @@ test "refuses a log that it can't follow" with scenarios {
   })
 }
 
+test "a refusal shows the cellar's clock too" with scenarios {
+  command = "{berlin} remaining 18C tank.csv --at '2027-01-01 07:59'"
+  with_tool(() => {
+    expect run_command(command)
+      == refuses("at 2027-01-01 07:59, the schedule hasn't begun. It starts at 2027-01-01 08:00")
+  })
+}
+
 test "help, and a wrong command" with scenarios {
   with_tool(() => {
     expect run_command("--help").stdout.contains("explain")

@@ -32,6 +32,8 @@ test "other spellings" {
     ("18C; drop 2", "18C; 2C"),
     ("18C; drop to -1C hold 1d", "18C; -1C hold 1d"),
     ("18C; drop by 2", "18C; 16C"),
+    ("18C; drop 18", "18C; 18C"),
+    ("18C; +1/1h to 21; drop by 2", "18C; +1/1h to 21; 19C"),
     ("18C; -1C/1d to 4C", "18C; 18C -1/24h to 4"),
     ("18C hold stable 2d", "18C hold 2d and until stable 2d within 0.001 gap 24h"),
   )
@@ -50,6 +52,9 @@ test "a mistake is refused, with its column" {
     ("18.125C", 1, "at most two decimals"),
     ("1000C", 1, "from -999 to 999"),
     ("18C; 60F", 8, "can't mix"),
+    ("18C; drop 35F", 13, "can't mix"),
+    ("18C; +1F/12h to 21", 8, "can't mix"),
+    ("18C; +1/12h to 70F", 18, "can't mix"),
     ("18C;; drop 2", 5, "expected a step"),
     ("18C; crash", 6, "expected a step"),
     ("18C hold 2d drop 2", 13, "expected ;"),
@@ -70,6 +75,7 @@ test "a mistake is refused, with its column" {
     ("18C; +1/12h", 12, "the ramp's target"),
     ("18C; +1/12h to 17", 6, "can't rise from 18 to 17"),
     ("18C; -1/12h to 21", 6, "can't fall from 18 to 21"),
+    ("18C; +1/12h to 18", 6, "can't rise from 18 to 18"),
     ("18C; -1/12h to 18", 6, "can't fall from 18 to 18"),
     ("18C; +1/12h to 21 next 5h", 24, "as in next in 5h"),
   )

@@ -3,7 +3,7 @@ fn read_utc(text: Str) -> TankLog { read_log(text, Zone.new_utc()) }
 test "columns are found by name, and a row may have no gravity" {
   log = read_utc(
     "Temp, SG ,Time\r\n18,,1970-01-01 01:00\r\n\r\n,,\r\n"
-      + "19, 1.05 ,1970-01-01 02:00:10\r\n19,1.0495,1970-01-01 02:00:40\r\n"
+      + "19, 1.05 , 1970-01-01 02:00:10 \r\n19,1.0495,1970-01-01 02:00:40\r\n"
   )
   expect log.first_time == 60
   expect log.readings

@@ -40,6 +40,26 @@ test "a stable hold says when a reading is overdue" {
     """
 }
 
+test "a reading that's due this minute isn't overdue" {
+  expect status("21C until stable 48h", "2027-01-02 08:00") == """
+    At 2027-01-02 08:00: step 1 of 1. The tank should be at 21C.
+    The hold ends at the first reading that meets its condition.
+    Readings have been steady for 0m, and 48h is needed.
+    Take a reading within 0m, or the count begins again.
+    The last reading was SG 1.012, at 2027-01-01 08:00 (24h ago).
+    Left out: 2 later readings.
+    """
+}
+
+test "a stable hold, before the first reading" {
+  expect status("from 2027-01-01 06:00; 21C hold stable 2h", "2027-01-01 07:00") == """
+    At 2027-01-01 07:00: step 1 of 1. The tank should be at 21C.
+    The hold has at least 1h to go.
+    There are no readings yet.
+    Left out: 3 later readings.
+    """
+}
+
 test "a finished schedule keeps its last temperature" {
   expect status("18C; -4/1h to 2", "2027-01-03 08:00") == """
     At 2027-01-03 08:00: finished. The tank should be at 2C.

@@ -26,3 +26,17 @@ expect Scale.fahrenheit.show(-0.5) == "-0.5F"
 expect density_text(1) == "1.000"
 expect density_text(1.02) == "1.020"
 expect density_text(1.0205) == "1.0205"
+
+test "each range includes its ends" {
+  expect read_temperature(each("-999", "999")) is not none
+  expect read_increment(each("0.01", "999")) is not none
+  expect read_gravity(each("0.800", "1.500")) is not none
+  expect read_tolerance(each("0", "0.100")) is not none
+}
+
+test "a number that's out of range or too fine is refused, and not rounded" {
+  expect read_temperature(each("-999.01", "999.01", "18.001")) is none
+  expect read_increment(each("0", "999.01", "0.015")) is none
+  expect read_gravity(each("0.799999", "1.500001", "1.0199999")) is none
+  expect read_tolerance(each("-0.000001", "0.100001", "0.0010001")) is none
+}

@@ -23,6 +23,13 @@ expect_line 'At 2027-01-07 19:59: step 1 of 2. The tank should be at 21C.'
 "$PROGRAM" follow "$left" - --at '2027-01-07 20:00' < tank.csv > out
 expect_line 'At 2027-01-07 20:00: finished. The tank should be at 2C.'
 
+# A remaining line that couldn't be saved isn't reported as a success.
+if [ -w /dev/full ]; then
+  code=0
+  "$PROGRAM" remaining "$tag" tank.csv --at '2027-01-06 06:01' > /dev/full 2> out || code=$?
+  [ "$code" = 3 ] || { echo "expected exit code 3 for lost output, but got $code"; exit 1; }
+fi
+
 # Prints a reading for every minute of a year. Gravity starts at 1 and $1 millionths, and falls by
 # a millionth every $2 minutes.
 falling_year() {
