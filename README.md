@@ -55,27 +55,47 @@ write `stable 48h within 0.002 gap 12h`, or either part alone.
 
 ## The log
 
-It's CSV, oldest row first, with a heading that names the columns `time` and `sg`. Other columns are
-ignored, and `sg` may be blank. See [examples/tank.csv](examples/tank.csv). Times are in the
-computer's time zone, or the one that `TZ` names, unless they end in `Z` or an offset like `+01:00`.
+It's CSV in UTF-8, oldest row first, with a heading that names the columns `time` and `sg`. Other
+columns are ignored, and `sg` may be blank. See [examples/tank.csv](examples/tank.csv). Times are in
+the computer's time zone, or the one that `TZ` names, unless they end in `Z` or an offset like
+`+01:00`.
 
 The exit code is 1 if the line or the log can't be followed, 2 for a wrong command or a file that
 can't be read, and 3 if the output was lost.
 
 ## What's proved, and what's tested
 
-These are proved for every schedule and log, once they have been read:
-- Steps begin in order. Neither time nor rows added to the log undo a step, or change when it began.
+The proofs start from a line and a log that have been read, and stop before the answer is put into
+words. They're about runs that give an answer, and don't rule out a crash.
+
+**Proved,** for every schedule and log:
+- A schedule starts at its `from`, or else at the log's first time, and is followed unless that time
+  is missing or still to come. Every reading up to the time asked about counts, and no later one.
+- Steps begin in order. Neither time nor rows added to the end of the log undo a step, or change
+  when it began.
 - A step ends at the first minute when its time is served and a reading meets its condition, if it
   has one.
-- A reading is called stable exactly when it fits the definition above.
-- A ramp never passes its target or moves faster than its rate, and reaches the target as it ends.
-- From a handover on, the remaining steps call for the same temperatures as the original ones, and
-  the steps after the current one begin at the same minutes. This holds as long as no row is added
-  with a time before the handover.
-- The readings of a log that's accepted are in order of time.
+- A reading is called stable exactly when it fits the definition above. A step's search for one
+  takes work in proportion to the log, whatever the readings and the period.
+- A hold calls for its own temperature, and a finished schedule for the one that its last step ended
+  at. No temperature is called for that's colder or warmer than all of the schedule's.
+- A ramp has made every move that's due and no other, and never passes its target. It ends with the
+  move that reaches the target.
+- From a handover on, the remaining schedule calls for the same temperatures as the original, in the
+  same scale, and the steps after the current one begin at the same minutes. This holds as long as
+  no row is added with a time before the handover.
+- The readings of a log that's accepted are in order of time, and none is before its first time.
 
-The rest is only tested: reading and writing lines, logs and local times, choosing the start and the
-readings taken so far, looking up the current step's temperature, and the wording of reports. One
-test compares the path from tag and log to remaining line with a minute-by-minute model, and hands
-the tank over every minute. A script runs a year of readings, one a minute, in about a second.
+**Checked on every run:** the remaining line reads back as exactly the remaining schedule, in the
+same time zone. If it didn't, the program would crash and print no line.
+
+**Only tested:**
+- That a line, a log or a local time is read as what it means. That includes finding the log's first
+  time, and keeping all of its readings.
+- That a mistake is refused, with its place.
+- That the commands pass on the right line, log and time, and all that `explain` and `follow` say in
+  words, including their count of how long readings have been steady.
+
+One test compares the path from tag and log to remaining line with a minute-by-minute model. It
+hands the tank over every minute, in UTC and across four changes of the clocks. A script runs a year
+of readings, one a minute, with periods of up to 200 days. Each run takes under a second.
