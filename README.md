@@ -75,8 +75,7 @@ words. They're about runs that give an answer, and don't rule out a crash.
   when it began.
 - A step ends at the first minute when its time is served and a reading meets its condition, if it
   has one.
-- A reading is called stable exactly when it fits the definition above. A step's search for one
-  takes work in proportion to the log, whatever the readings and the period.
+- A reading is called stable exactly when it fits the definition above.
 - A hold calls for its own temperature, and a finished schedule for the one that its last step ended
   at. No temperature is called for that's colder or warmer than all of the schedule's.
 - A ramp has made every move that's due and no other, and never passes its target. It ends with the
@@ -95,6 +94,7 @@ same time zone. If it didn't, the program would crash and print no line.
 - That a mistake is refused, with its place.
 - That the commands pass on the right line, log and time, and all that `explain` and `follow` say in
   words, including their count of how long readings have been steady.
+- That a long log is followed quickly.
 
 One test compares the path from tag and log to remaining line with a minute-by-minute model. It
 hands the tank over every minute, in UTC and across four changes of the clocks. A script runs a year

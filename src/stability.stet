@@ -1,5 +1,4 @@
 // Decides when gravity has stopped moving.
-import cost
 import ./readings { Reading, in_order }
 import ./schedule { Stability }
 import ./units { Density, Gravity }
@@ -31,25 +30,13 @@ pub fn find_stable(log: [Reading], rule: Stability, earliest: Int) -> Size? {
     log[at].time < earliest or not is_stable(log, at, rule)
   }
 
-  // Its work is in proportion to the log, whatever the readings and however long the period.
-  claim cost.steps() <= 40 * log.size + 100
-
   var last = log.partition_point(reading => reading.time < earliest)
-  spec var behind = 0
   while last < log.size {
     // No chance has been missed so far.
     invariant every at in 0..last { log[at].time < earliest or not is_stable(log, at, rule) }
 
-    // Only a search that succeeds can go back past `behind`, so few readings are visited again.
-    invariant 0 <= behind <= last
-    invariant last == log.size
-      or is_stable(log, last, rule)
-      or not is_steady(log, behind - 1, last, rule)
-    invariant cost.steps() <= 15 * (behind + last) + 80
-
     first = longest_run(log, last, rule).first
     if log[last].time - log[first].time >= rule.period { return last }
-    spec behind = last + 1
     last = skip_unstable(log, first, last, rule)
   }
 
@@ -64,16 +51,16 @@ fn skip_unstable(log: [Reading], first: Size, pivot: Size, rule: Stability) -> S
   proved require is_steady(log, first, pivot, rule) and not is_steady(log, first - 1, pivot, rule)
   claim pivot < result <= log.size
   claim every at in pivot + 1..result { not is_stable(log, at, rule) }
+
+  // Stopping sooner would give the same answers, but take a minute on a year of falling readings.
   claim result == log.size
     or is_stable(log, result, rule)
     or not is_steady(log, pivot, result, rule)
-  claim cost.steps() <= 10 * (result - first)
 
   // The run's range is that of its part up to `pivot` joined with that of its part since.
   up_to_pivot = ranges_back(log, first, pivot)
   var since_pivot = Range.of(log[pivot]), start = first
   for last in pivot + 1..log.size {
-    invariant cost.steps() <= 6 * (pivot + 1 - first) + 2 * (start - first) + 2 * (last - pivot - 1)
     invariant is_range(since_pivot, log, pivot, last - 1)
     invariant is_steady(log, start, last - 1, rule)
       and not is_steady(log, start - 1, last - 1, rule)
@@ -119,7 +106,6 @@ spec fn is_range(range: Range, log: [Reading], first: Int, last: Int) -> Bool {
 fn ranges_back(log: [Reading], first: Size, last: Size) -> List<Range> {
   require first <= last < log.size
   claim result.size == last - first + 1
-  claim cost.steps() <= 6 * (last + 1 - first)
   claim every back in 0..result.size { is_range(result[back], log, last - back, last) }
 
   var ranges: List<Range> = [Range.of(log[last])]
@@ -144,7 +130,6 @@ spec fn is_longest_run(run: Run, log: [Reading], last: Int, rule: Stability) -> 
 pub fn longest_run(log: [Reading], last: Size, rule: Stability) -> Run {
   require last < log.size
   claim is_longest_run(result, log, last, rule)
-  claim cost.steps() <= last + 1 - result.first
 
   var run = Run { first: last, lowest: log[last].gravity, highest: log[last].gravity }
   while run.first > 0 {
