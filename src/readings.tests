@@ -10,6 +10,12 @@ test "columns are found by name, and a row may have no gravity" {
     == [Reading { time: 120, gravity: 1.050 }, Reading { time: 120, gravity: 1.0495 }]
 }
 
+test "columns that aren't read may share a name" {
+  heading = each("time,sg,note,note", "time,sg,Temp,temp", "time,sg, , ")
+  expect read_utc("{heading}\n1970-01-01 01:00,1.050,a,b\n").readings
+    == [Reading { time: 60, gravity: 1.050 }]
+}
+
 expect read_utc("time,sg\n") == TankLog { first_time: none, readings: [] }
 
 test "a mistake is refused, with its line" {
