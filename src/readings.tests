@@ -16,6 +16,41 @@ test "columns that aren't read may share a name" {
     == [Reading { time: 60, gravity: 1.050 }]
 }
 
+// A column of a sheet, and the column that the program should take it for.
+table Column | heading: Str | role: Str | cell: Str {
+  time       | "time"       | "time"    | "1970-01-01 01:00"
+  loud_time  | " TIME"      | "time"    | "1970-01-01 01:00"
+  sg         | "sg"         | "sg"      | "1.050"
+  loud_sg    | "SG "        | "sg"      | "1.050"
+  note       | "note"       | "other"   | "\"raised, tasted\""
+  loud_note  | "Note"       | "other"   | "1.010"
+  second_sg  | "sg2"        | "other"   | "1.020"
+  unnamed    | ""           | "other"   | "1970-01-01 02:00"
+  blank      | " "          | "other"   | ""
+}
+
+type Columns = List<Column> where it.size <= 5
+
+test "a log needs one time and one sg, wherever they are and whatever is beside them" (
+  others: Columns,
+  time_at: u8,
+  sg_at: u8,
+) {
+  var columns: List<Column> = others
+  columns.insert(Int(time_at) % (columns.size + 1), :time)
+  columns.insert(Int(sg_at) % (columns.size + 1), :sg)
+  heading = columns.map(column => column.heading).join(",")
+  row = columns.map(column => column.cell).join(",")
+
+  if others.all(column => column.role == "other") {
+    expect read_utc("{heading}\n{row}\n")
+      == TankLog { first_time: 60, readings: [Reading { time: 60, gravity: 1.050 }] }
+    expect read_utc("{heading}\n{row},\n") fails BadLog { line: 2, .. }
+  } else {
+    expect read_utc("{heading}\n{row}\n") fails BadLog { line: 1, .. }
+  }
+}
+
 expect read_utc("time,sg\n") == TankLog { first_time: none, readings: [] }
 
 test "a mistake is refused, with its line" {
