@@ -44,15 +44,20 @@ fn read_rows(text: Str, local: Zone) -> TankLog {
   claim if succeeds { in_order(result.readings) }
   claim if succeeds { has_none_before_first_time(result) }
 
-  var rows = csv.named_reader(text, ',')
-  rows.rename_columns(name => name.trim().lower_ascii())
-  (some(time_column), some(gravity_column)) = (rows.names.find("time"), rows.names.find("sg"))
-    else fail BadLog { line: rows.line, message: "expected a heading with the columns time and sg" }
+  // A named reader would refuse a name that's repeated among the columns that aren't read.
+  var rows = csv.reader(text, ',')
+  names: List<Text> = if rows.next() { rows.row.map(name => name.trim().lower_ascii()) } else { [] }
+  time_column = find_column(names, "time", rows.line)
+  gravity_column = find_column(names, "sg", rows.line)
 
   var readings = List<Reading>(), first_time: Minute? = none, previous: Minute = 0
   while rows.next() {
     invariant in_order(readings) and every reading in readings { reading.time <= previous }
     invariant if first_time is some(first) { first <= previous }
+
+    if rows.row.size != names.size {
+      fail BadLog { line: rows.line, message: "expected {names.size} cells, as in the heading" }
+    }
 
     // A spreadsheet saves an empty row as commas.
     if rows.row.all(cell => cell.is_blank()) { continue }
@@ -69,6 +74,15 @@ fn read_rows(text: Str, local: Zone) -> TankLog {
   }
 
   TankLog { first_time, readings }
+}
+
+fn find_column(names: [Text], wanted: Str, line: Int) -> Size {
+  if names.count(name => name == wanted) > 1 {
+    fail BadLog { line, message: "two columns have the name {wanted}" }
+  }
+
+  names.find(wanted)
+    else fail BadLog { line, message: "expected a heading with the columns time and sg" }
 }
 
 // A time that goes backward is likely a typo, which sorting the rows would hide.
