@@ -70,6 +70,7 @@ test "a mistake is refused, with its column" {
     ("18C; drop by -1", 11, "isn't a drop from 18"),
     ("-9C; drop by 999", 11, "below -999"),
     ("18C; 1/12h to 21", 6, "begins with + or -"),
+    ("18C; -+1/12h to 12", 7, "expected a change"),
     ("18C; +0/12h to 21", 7, "expected a change"),
     ("18C; +1/0h to 21", 9, "at least a minute"),
     ("18C; +1/12h", 12, "the ramp's target"),
