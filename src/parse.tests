@@ -88,6 +88,29 @@ test "a mistake is refused, with its column" {
   panic("the line was accepted")
 }
 
+test "each number takes only the signs that make sense there" {
+  (before, after, allowed): (Str, Str, List<Text>) = each(
+    ("", "5C", ["", "+", "-"]),
+    ("9C; drop ", "5", ["", "+", "-"]),
+    ("9C; drop by ", "5", ["", "+"]),
+    ("9C; ", "1/12h to 12", ["+"]),
+    ("9C ", "1/12h to 5", ["-"]),
+    ("9C -1/12h to ", "5", ["", "+", "-"]),
+    ("9C -1/", "12h to 5", [""]),
+    ("9C -1/12h to 5 next in ", "1h", [""]),
+    ("9C hold ", "1h", [""]),
+    ("9C until SG<", "1.020", ["", "+"]),
+    ("9C until stable 2d within ", "0.002", ["", "+"]),
+    ("9C until stable 2d gap ", "1d", [""]),
+  )
+  signs = "{each("", "+", "-")}{each("", "+", "-")}"
+  if allowed.has(signs) {
+    expect parse("{before}{signs}{after}") succeeds
+  } else {
+    expect parse("{before}{signs}{after}") fails ParseError { .. }
+  }
+}
+
 test "a damaged line is read or refused, and never crashes" (at: u8, cut: u8, patch: Text) {
   line = "18C until SG<1.020; +1/12h to 21 next in 1h; hold stable 48h within 0 gap 1d; drop 2"
   kept = Int(at) % line.size
