@@ -27,9 +27,13 @@ pub type Period = Span where it > 0
 const minutes_per_day = 24 * 60
 
 pub fn read_temperature(text: Str) -> Temperature? { Temperature.of(try Degrees.read(text)) }
-pub fn read_increment(text: Str) -> Increment? { Increment.of(try Degrees.read(text)) }
 pub fn read_gravity(text: Str) -> Gravity? { Gravity.of(try Density.read(text)) }
 pub fn read_tolerance(text: Str) -> Tolerance? { Tolerance.of(try Density.read(text)) }
+
+// The sign before an increment is the ramp's, so it can't have one of its own.
+pub fn read_increment(text: Str) -> Increment? {
+  if text.starts_with("+") { none } else { Increment.of(try Degrees.read(text)) }
+}
 
 // Reads a length of time such as 90m, 48h, 1.5d or 2d4h30m. It has to come to whole minutes.
 pub fn read_span(text: Str) -> Span? {
