@@ -1,6 +1,7 @@
 expect read_span("48h") == 2880
 expect read_span("2d4h30m") == 3150
 expect read_span("1.5d") == 2160
+expect read_span("0.125d") == 180
 expect read_span("0m") == 0
 
 test "a length of time needs its units in order, and whole minutes" {
