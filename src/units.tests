@@ -9,6 +9,18 @@ test "a length of time needs its units in order, and whole minutes" {
   expect read_span(text) is none
 }
 
+test "a fraction of a unit is read just when it comes to whole minutes" (units: u16) {
+  (letter, minutes_each) = each(("d", 1440), ("h", 60), ("m", 1))
+  for minutes in 0..minutes_each {
+    // This is the nearest fraction from below, and then the one just above that.
+    nearest = minutes * 10_000_000 / minutes_each
+    is_exact = nearest * minutes_each == minutes * 10_000_000
+    expected: Span? = if is_exact { Int(units) * minutes_each + minutes } else { none }
+    expect read_span("{units}.{nearest.zero_pad(7)}{letter}") == expected
+    expect read_span("{units}.{(nearest + 1).zero_pad(7)}{letter}") is none
+  }
+}
+
 expect read_span("90000000000000000d") is none
 
 expect span_text(0) == "0m"
