@@ -49,14 +49,15 @@ pub fn read_span(text: Str) -> Span? {
   if rest.is_empty() { total } else { none }
 }
 
-type Count = Decimal(2)
+// No whole number of minutes needs more decimals than 9m, which is 0.00625d.
+type Count = Decimal(5)
 
 fn whole_minutes(number: Str, minutes_each: Int) -> Span? {
   if not number.bytes.all(byte => byte.is_digit() or byte == '.') { return none }
 
   count = try Count.read(number)
-  hundredths = try count.units.checked_mul(minutes_each)
-  if hundredths % 100 == 0 { Span.of(hundredths / 100) } else { none }
+  scaled = try count.units.checked_mul(minutes_each)
+  if scaled % 100_000 == 0 { Span.of(scaled / 100_000) } else { none }
 }
 
 // Brewers count the first three days in hours, so 48h stays 48h.
