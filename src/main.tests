@@ -157,6 +157,15 @@ test "a hold ends on time, after handovers around a change of the clocks" with s
   })
 }
 
+test "a handover in a repeated hour, where the clocks are a whole day ahead of UTC" with scenarios {
+  far_east = "TZ=AAA-23BBB,M3.5.0,M10.5.0/3"
+  line = "'from 2027-10-31 01:30; 18C hold 2h'"
+  with_tool(() => {
+    expect run_command("{far_east} remaining {line} tank.csv --at '2027-10-31 02:30'")
+      == prints("from 2027-10-30 02:30Z; 18C hold 1h")
+  })
+}
+
 test "explain and follow show the cellar's clock, and count real minutes" with scenarios {
   line = "'from 2027-10-31 01:30; 18C until SG<1.020; hold stable 2h gap 30m'"
   log = "time,sg\n2027-10-31 02:40,1.020\n2027-10-31 02:20,1.019\n"
