@@ -31,6 +31,28 @@ test "a time reads back to the minute" (minute: Minute) {
   expect read(text(minute, berlin()), berlin()) == minute
 }
 
+// An offset from UTC, of up to a week as in a zone's file. Only some have seconds.
+data AnyOffset { minutes: OffsetMinutes, seconds: Seconds? }
+type OffsetMinutes = Int where -10_080 <= it <= 10_080
+type Seconds = Int where 1 <= it <= 59
+
+fn AnyOffset.offset(self) -> zone.Offset {
+  zone.Offset { seconds: @minutes * 60 + (@seconds else 0), name: "AAA" }
+}
+
+test "a time reads back in any zone, either side of any change of its clocks" (
+  before: AnyOffset,
+  after: AnyOffset,
+  change: Minute,
+) {
+  local = Zone.from_changes(before.offset(), [(Moment.from_seconds(change * 60), after.offset())])
+  jump = (after.minutes - before.minutes).abs()
+  for distance in [-jump - 1, -jump, -1, 0, jump - 1, jump] {
+    minute = Minute.of(change + distance) else continue
+    expect read(text(minute, local), local) == minute
+  }
+}
+
 // Most of these times are changes of the clocks. The last two offsets have seconds, as Liberia's
 // did until 1972.
 test "every minute near an awkward time reads back" {
