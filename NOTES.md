@@ -32,7 +32,8 @@
 - A log is refused if a time goes backward, has no time of day, or was skipped by the clocks.
 - A time that the clocks show twice means the first, unless that is before the row above. The
   program writes such a time with its offset.
-- Where a zone's offset isn't whole minutes, the program writes times in UTC, with a `Z`.
+- Where a zone's offset isn't whole minutes, or is a day or more, the program writes times in UTC,
+  with a `Z`.
 - A schedule that starts after the time asked about is refused.
 - A ramp whose sign points away from its target, or that is already there, is refused. So is a
   `drop` to a higher temperature.

@@ -34,8 +34,10 @@ pub fn read(text: Str, local: Zone, previous: Minute = 0) -> Minute {
 pub fn text(minute: Minute, local: Zone) -> Text {
   moment = Moment.from_seconds(minute * 60)
 
-  // If a zone's offset has seconds, its clocks never show the start of one of these minutes.
-  if local.offset_at(moment).seconds % 60 != 0 { return zone.format("%F %H:%MZ", moment) }
+  // If a zone's offset has seconds, its clocks never show the start of one of these minutes. And an
+  // offset of a day or more can't be read back.
+  offset = local.offset_at(moment).seconds
+  if offset % 60 != 0 or offset.abs() >= 24 * 60 * 60 { return zone.format("%F %H:%MZ", moment) }
 
   is_repeated = local.to_moment(local.to_local(moment)) is :ambiguous(_, _)
   local.format(if is_repeated { "%F %H:%M%:z" } else { "%F %H:%M" }, moment)
