@@ -74,6 +74,14 @@ test "points at a mistake that comes after a tab or a line break" with scenarios
   })
 }
 
+test "a refused line can't hide its own caret with a terminal's codes" with scenarios {
+  message = "expected a step, such as 18C, hold 48h, +1/12h to 21 or drop 2"
+  with_tool(() => {
+    expect run_command("explain '18C; \u{1b}[8mhold 2d'")
+      == refuses("{message}\n  18C; \u{fffd}[8mhold 2d\n       ^")
+  })
+}
+
 test "follows the spec's tag through a log" with scenarios {
   expected = """
     At 2027-01-04 14:37: step 2 of 4. The tank should be at 19C.
