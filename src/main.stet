@@ -1,6 +1,7 @@
 // The command line. Only this module reaches outside the program.
 import cli
 import io
+import printf
 import scan
 import system
 import zone { Zone }
@@ -97,7 +98,7 @@ fn pointing_at(line: Str, error: scan.ParseError) -> Text {
   }
 
   indent = " ".repeat(line.first_bytes(error.offset).char_count())
-  "{error.message}\n  {shown}\n  {indent}^"
+  "{error.message}\n  {printf.replace_control_chars(shown)}\n  {indent}^"
 }
 
 fn complain(exit_code: u8, message: Str) -> u8 {
