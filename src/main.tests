@@ -1,4 +1,5 @@
 // These tests run the real main on a simulated machine.
+import clock { FakeClock }
 import server/scenarios { CommandResult, run_command }
 
 const tag = "'18C until SG<1.020; +1/12h to 21; hold stable 48h; drop 2'"
@@ -224,6 +225,23 @@ test "a refusal shows the cellar's clock too" with scenarios {
     expect run_command(command)
       == refuses("at 2027-01-01 07:59, the schedule hasn't begun. It starts at 2027-01-01 08:00")
   })
+}
+
+const wrong_clock = "this computer's clock is wrong: the year has to be from 1970 to 9998"
+
+test "a clock before 1970 is refused, unless --at gives the time" with scenarios {
+  with_tool(() => {
+    scenarios.move_clock(Moment.from_seconds(-60) - Clock.now())
+    expect run_command("remaining 18C tank.csv")
+      == CommandResult { exit_code: 2, stderr: "ferment: {wrong_clock}\n" }
+    expect run_command("remaining 18C tank.csv --at '2027-01-02 08:00'")
+      == prints("from 2027-01-02 08:00; 18C")
+  })
+}
+
+// A simulated machine's clock can't be moved this far.
+test "a clock after 9998 is refused" with Clock = FakeClock { ms: 4_222_846_080 * 60_000 } {
+  expect read_now(When { at: none }, Zone.new_utc()) fails misuse(wrong_clock)
 }
 
 test "help, and a wrong command" with scenarios {
