@@ -2,16 +2,34 @@
 
 ## Open questions about the spec
 - **Is `drop 2` "to 2 degrees" or "by 2 degrees"?** It's read as *to* 2, the usual cold crash. The
-  explanation and the remaining line both say "to", and `drop by 2` gives the other meaning.
+  explanation and the remaining line both say "to", and `drop by 2` gives the other meaning. So
+  `64F; drop 2` calls for 2F, which would freeze the beer. Should a bare `drop` be refused in F?
 - **Does `+1/12h` move in steps or smoothly?** In steps, as a person would set a tank: one degree
   after each full 12 hours. The ramp ends when it reaches its target.
 - **How flat is "stable", and how long a gap is too long?** SG has to stay within 0.001, highest to
   lowest, with at most 24 hours between readings. A tag can set both, with `within` and `gap`.
+  Daily readings that are each five minutes later never count as stable. A 26h default would let them.
 - **Can `hold stable 48h` end at once, if SG was already stable when it began?** No. It lasts at
   least 48 hours. `until stable 48h` is the form that can.
+- **What should a reading that's entered late do?** If its time is before a handover, it can't end a
+  step of the remaining line, though it ends that step of the original. If it's put between older
+  rows, it can spoil a stable period, and the original line goes back a step. Ruling out either
+  would take a record of what earlier runs saw, and the program keeps none.
+- **Should a last row with no line break count?** It does, since some spreadsheets save one. But if
+  a logger has written only `1.0` of `1.052`, that ends an `SG<` step, and a remaining line from
+  that moment leaves the step out for good. The alternative is to refuse such a log.
+- **May a step end on a reading from earlier in the minute that it began?** It may. If a stable 1.021
+  and then 1.015 share a minute, `until SG<1.020; until stable 48h` ends both steps. To prevent that,
+  the remaining line would have to name a row as well as a minute, or the log allow one row a minute.
+- **Should the remaining line always give its offset from UTC?** It's left out to keep the tag short,
+  so on a computer in another time zone a hold silently gains or loses the difference.
+- **Should a time that the clocks show twice need its offset?** It's guessed, by the rule below. An
+  hourly log's second 02:00 is taken for the first, and so is a lone reading in the second pass,
+  which can put it before a handover. The alternative is to refuse the log until an offset is added.
 
 ## Rules that must always hold
-1. Steps run in the order written, and neither time nor a new reading sends the tank back a step.
+1. Steps run in the order written, and neither time nor a row added to the end of the log sends the
+   tank back a step.
 2. A step ends as soon as its time is served and its condition is met, and never before.
 3. Gravity is only called stable when readings span the whole period, agree with each other, and
    have no gap that's too long.
@@ -25,11 +43,11 @@
   the log. One reading can end several steps.
 - Only a reading taken at or after the end of a step's timed part can end it. Earlier ones, even
   from before the line's `from`, still count toward stability.
-- A reading that's entered late, with a time before a handover, can't end a step of the remaining
-  line. Follow the original line again to take it into account.
 - The tank's measured temperature is ignored. A step doesn't wait for the tank to get there.
-- Seconds are dropped from times. Readings in the same minute count in the order of their rows.
-- A log is refused if a time goes backward, has no time of day, or was skipped by the clocks.
+- Seconds are dropped from times. A reading's stability is judged from its own row and those above
+  it, but any reading in the minute that a step began can end that step.
+- A log is refused if a time goes backward, has no time of day, or was skipped by the clocks. So
+  is one with two `time` or `sg` columns, or a row with more or fewer cells than the heading.
 - A time that the clocks show twice means the first, unless that is before the row above. The
   program writes such a time with its offset.
 - Where a zone's offset isn't whole minutes, or is a day or more, the program writes times in UTC,

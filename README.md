@@ -61,7 +61,7 @@ the computer's time zone, or the one that `TZ` names, unless they end in `Z` or 
 `+01:00`.
 
 The exit code is 1 if the line or the log can't be followed, 2 for a wrong command or a file that
-can't be read, and 3 if the output was lost.
+can't be read, 3 if the answer was lost, and 101 for a crash or for help that couldn't be printed.
 
 ## What's proved, and what's tested
 
@@ -72,7 +72,7 @@ words. They're about runs that give an answer, and don't rule out a crash.
 - A schedule starts at its `from`, or else at the log's first time, and is followed unless that time
   is missing or still to come. Every reading up to the time asked about counts, and no later one.
 - Steps begin in order. Neither time nor rows added to the end of the log undo a step, or change
-  when it began.
+  when it began. A row that's changed, or put between others, can.
 - A step ends at the first minute when its time is served and a reading meets its condition, if it
   has one.
 - A reading is called stable exactly when it fits the definition above.
@@ -90,11 +90,12 @@ same time zone. If it didn't, the program would crash and print no line.
 
 **Only tested:**
 - That a line, a log or a local time is read as what it means. That includes finding the log's first
-  time, and keeping all of its readings.
+  time, keeping all of its readings, and filling in 0.001 and 24 hours as the limits of stability.
 - That a mistake is refused, with its place.
 - That the commands pass on the right line, log and time, and all that `explain` and `follow` say in
   words, including their count of how long readings have been steady.
-- That a long log is followed quickly.
+- That a long log is followed quickly. Each step with a condition may scan the log once, so a line
+  with thousands of them takes seconds on a year of readings.
 
 One test compares the path from tag and log to remaining line with a minute-by-minute model. It
 hands the tank over every minute, in UTC and across four changes of the clocks. A script runs a year

@@ -33,6 +33,11 @@ test "one reading can end several steps" {
   expect hours_begun("18C until SG<1.030; 20C until SG<1.020", [(11, 1.015)], 11) == [10, 11, 11]
 }
 
+test "a step can end on any reading in the minute that it began" {
+  rows: List<(Int, Gravity)> = [(10, 1.021), (18, 1.021), (18, 1.015)]
+  expect hours_begun("18C until SG<1.020; until stable 8h", rows, 18) == [10, 18, 18]
+}
+
 test "hold stable serves its whole period, and until stable doesn't" {
   flat: List<(Int, Gravity)> = [(0, 1.010), (10, 1.010), (15, 1.010), (20, 1.010)]
   expect hours_begun("18C hold stable 8h", flat, 30) == [10, 20]
