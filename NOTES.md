@@ -7,8 +7,8 @@
 - **Does `+1/12h` move in steps or smoothly?** In steps, as a person would set a tank: one degree
   after each full 12 hours. The ramp ends when it reaches its target.
 - **How flat is "stable", and how long a gap is too long?** SG has to stay within 0.001, highest to
-  lowest, with at most 24 hours between readings. A tag can set both, with `within` and `gap`.
-  Daily readings that are each five minutes later never count as stable. A 26h default would let them.
+  lowest, with at most 24 hours between readings. A tag can set both, with `within` and `gap`. Daily
+  readings that are each five minutes later never count as stable. A 26h default would let them.
 - **Can `hold stable 48h` end at once, if SG was already stable when it began?** No. It lasts at
   least 48 hours. `until stable 48h` is the form that can.
 - **What should a reading that's entered late do?** If its time is before a handover, it can't end a
@@ -18,11 +18,12 @@
 - **Should a last row with no line break count?** It does, since some spreadsheets save one. But if
   a logger has written only `1.0` of `1.052`, that ends an `SG<` step, and a remaining line from
   that moment leaves the step out for good. The alternative is to refuse such a log.
-- **May a step end on a reading from earlier in the minute that it began?** It may. If a stable 1.021
-  and then 1.015 share a minute, `until SG<1.020; until stable 48h` ends both steps. To prevent that,
-  the remaining line would have to name a row as well as a minute, or the log allow one row a minute.
-- **Should the remaining line always give its offset from UTC?** It's left out to keep the tag short,
-  so on a computer in another time zone a hold silently gains or loses the difference.
+- **May a step end on a reading from earlier in the minute that it began?** It may. If a stable
+  1.021 and then 1.015 share a minute, `until SG<1.020; until stable 48h` ends both steps. To
+  prevent that, the remaining line would have to name a row as well as a minute, or the log allow
+  one row a minute.
+- **Should the remaining line always give its offset from UTC?** It's left out to keep the tag
+  short, so on a computer in another time zone a hold silently gains or loses the difference.
 - **Should a time that the clocks show twice need its offset?** It's guessed, by the rule below. An
   hourly log's second 02:00 is taken for the first, and so is a lone reading in the second pass,
   which can put it before a handover. The alternative is to refuse the log until an offset is added.
