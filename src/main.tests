@@ -219,6 +219,32 @@ test "refuses a log that it can't follow" with scenarios {
   })
 }
 
+test "a half-written reading is refused, whatever time is asked about" with scenarios {
+  arguments = "'18C until SG<1.020; drop 2' - --at '{each("2027-01-01 09:00", "2027-01-01 08:00")}'"
+  log = "time,sg\n2027-01-01 08:00,1.052\n2027-01-01 08:15,1.0"
+  command = each("remaining", "follow")
+  with_tool(() => {
+    expect run_command("{command} {arguments}", input: log) == refuses(
+      "line 3 of the log: this reading may be unfinished. A line break after it will make it count"
+    )
+  })
+}
+
+test "a short reading counts if a line break, a row or a cell comes after it" with scenarios {
+  (at, log) = each(
+    ("2027-01-01 09:00", "time,sg\n2027-01-01 08:00,1.052\n2027-01-01 08:15,1.0\n"),
+    (
+      "2027-01-04 09:00",
+      "time,sg\n2027-01-01 08:00,1.052\n2027-01-03 08:00,1.03\n2027-01-04 08:00,1.019",
+    ),
+    ("2027-01-05 09:00", "time,sg,note\n2027-01-01 08:00,1.052,pitched\n2027-01-05 08:00,1.01,"),
+  )
+  with_tool(() => {
+    expect run_command("remaining '18C until SG<1.020; drop 2' - --at '{at}'", input: log)
+      == prints("from {at}; 2C")
+  })
+}
+
 test "a refusal shows the cellar's clock too" with scenarios {
   command = "{berlin} remaining 18C tank.csv --at '2027-01-01 07:59'"
   with_tool(() => {
