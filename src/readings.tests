@@ -108,3 +108,57 @@ test "a mistake's line is counted through whatever comes before it" (fillers: Li
 
   panic("the log was accepted")
 }
+
+// Where a log has its gravity. The other number in a row could pass for one.
+table Layout   | heading: Str   | before: Str             | after: Str {
+  gravity_last | "time,sg"      | "1970-01-01 01:00,"     | ""
+  after_other  | "time,bar,sg"  | "1970-01-01 01:00,1.2," | ""
+  before_other | "time,sg,bar"  | "1970-01-01 01:00,"     | ",1.2"
+  before_blank | "time,sg,note" | "1970-01-01 01:00,"     | ","
+  before_time  | "sg,time"      | ""                      | ",1970-01-01 01:00"
+}
+
+fn Layout.row(self, gravity: Str) -> Text { "{@before}{gravity}{@after}" }
+
+type Gravities = List<Gravity> where it.size <= 3
+
+test "wherever a logger has got to, no reading is wrong in its first three decimals" (
+  gravities: Gravities,
+  layout: Layout,
+) {
+  line_break = each("\n", "\r\n")
+  lines = [copy layout.heading] + gravities.map(gravity => layout.row(units.density_text(gravity)))
+  whole = lines.join(line_break) + line_break
+  for size in 0..=whole.size {
+    so_far = whole.first_bytes(size)
+    log = read_utc(so_far) catch _ {
+      expect not so_far.ends_with("\n")
+      continue
+    }
+
+    expect log.readings.size >= so_far.count("\n") - 1
+    for at, reading in log.readings {
+      expect reading.gravity.units / 1000 == gravities[at].units / 1000
+    }
+  }
+}
+
+test "a missing line break only matters straight after a gravity of under three decimals" {
+  short = ["1", "1.", "1.0", "1.05", "0.9", ".99", "+1.05", " 1.05 ", `"1.05"`, "1.05e0", "105E-2"]
+  others = ["", " ", "1.000", "1.050", ".998", "1.0521", " 1.052 ", `"1.052"`, "9.98E-01"]
+  cell = each(short[..] + others[..])
+  layout = each(Layout.all)
+  above = "{layout.heading}\n{layout.row("1.06")}\n\n"
+  text = above + layout.row(cell)
+
+  if short.has(cell) and layout is :gravity_last | :after_other {
+    expect read_utc(text) fails BadLog { line: 4, .. }
+  } else {
+    expect read_utc(text) == read_utc("{text}\n")
+  }
+
+  expect read_utc("{text}\r\n").readings.size == if cell.is_blank() { 1 } else { 2 }
+}
+
+expect read_utc("time,sg") == read_utc("time,sg\n")
+expect read_utc("time,sg\n1970-01-01 01:00,1.0\n,").readings.size == 1
