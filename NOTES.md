@@ -15,9 +15,6 @@
   step of the remaining line, though it ends that step of the original. If it's put between older
   rows, it can spoil a stable period, and the original line goes back a step. Ruling out either
   would take a record of what earlier runs saw, and the program keeps none.
-- **Should a last row with no line break count?** It does, since some spreadsheets save one. But if
-  a logger has written only `1.0` of `1.052`, that ends an `SG<` step, and a remaining line from
-  that moment leaves the step out for good. The alternative is to refuse such a log.
 - **May a step end on a reading from earlier in the minute that it began?** It may. If a stable
   1.021 and then 1.015 share a minute, `until SG<1.020; until stable 48h` ends both steps. To
   prevent that, the remaining line would have to name a row as well as a minute, or the log allow
@@ -38,6 +35,7 @@
 5. The next shift, following the remaining line, does just what the original line called for. Not
    a minute of a hold is lost or added.
 6. A line or a log that can't be understood is refused, with the place of the mistake.
+7. A last reading that may have been cut short of its third decimal never ends a step.
 
 ## Other rules
 - One reading is enough to meet `SG<`, so a wrong low reading ends the step until it's taken out of
@@ -49,6 +47,8 @@
   it, but any reading in the minute that a step began can end that step.
 - A log is refused if a time goes backward, has no time of day, or was skipped by the clocks. So
   is one with two `time` or `sg` columns, or a row with more or fewer cells than the heading.
+- A last reading that may be unfinished is refused whatever time is asked about, and even if it has
+  quotes or spaces around it. With an exponent, its decimals are those of the number written out.
 - A time that the clocks show twice means the first, unless that is before the row above. The
   program writes such a time with its offset.
 - Where a zone's offset isn't whole minutes, or is a day or more, the program writes times in UTC,

@@ -60,6 +60,11 @@ columns are ignored, and `sg` may be blank. See [examples/tank.csv](examples/tan
 the computer's time zone, or the one that `TZ` names, unless they end in `Z` or an offset like
 `+01:00`.
 
+A logger may be halfway through a row, so a log is refused if it has no line break at its end and
+its very last cell is a gravity with fewer than three decimals, such as `1.0` or `1.05`. Try again
+when the row is finished, or add a line break to make the reading count. A cut after the third
+decimal isn't noticed: `1.052` counts, even if the logger was writing `1.0524`.
+
 The exit code is 1 if the line or the log can't be followed, 2 for a wrong command or a file that
 can't be read, 3 if the answer was lost, and 101 for a crash or for help that couldn't be printed.
 
@@ -91,7 +96,8 @@ same time zone. If it didn't, the program would crash and print no line.
 **Only tested:**
 - That a line, a log or a local time is read as what it means. That includes finding the log's first
   time, keeping all of its readings, and filling in 0.001 and 24 hours as the limits of stability.
-- That a mistake is refused, with its place.
+- That a mistake is refused, with its place. That includes a last reading that may be unfinished,
+  for which generated logs are cut off at every byte.
 - That the commands pass on the right line, log and time, and all that `explain` and `follow` say in
   words, including their count of how long readings have been steady.
 - That a long log is followed quickly. Each step with a condition may scan the log once, so a line

@@ -73,7 +73,26 @@ fn read_rows(text: Str, local: Zone) -> TankLog {
     }
   }
 
+  // The reader is still on the last row, which a logger may be partway through writing.
+  ends_in_gravity_cell = gravity_column == names.size - 1 and not text.ends_with("\n")
+  if ends_in_gravity_cell and is_short_gravity(rows.row[gravity_column].trim()) {
+    fail BadLog {
+      line: rows.line,
+      message: "this reading may be unfinished. A line break after it will make it count",
+    }
+  }
+
   TankLog { first_time, readings }
+}
+
+// Returns whether a cell is a gravity with fewer than three decimals. 9.98e-1 has three.
+fn is_short_gravity(cell: Str) -> Bool {
+  if units.read_gravity(cell) is none { return false }
+
+  lowered = cell.lower_ascii()
+  (digits, exponent) = lowered.cut('e')
+  fraction = digits.cut('.').1 else ""
+  fraction.size < 3 + (exponent?.to_int() else 0)
 }
 
 fn find_column(names: [Text], wanted: Str, line: Int) -> Size {
