@@ -64,6 +64,25 @@ test "points at a mistake in the line" with scenarios {
   })
 }
 
+test "a low drop in Fahrenheit has to say to or by" with scenarios {
+  refusal = """
+    that would freeze the beer. Write drop to 2 if you mean it, or else drop by 2
+      64F hold 3d; drop 2
+                        ^
+    """
+  explanation = """
+    1. Hold 64F for at least 48h, and until SG has been stable for 48h (within 0.001, no gap over 24h).
+    2. Drop to 62F.
+    3. Drop to 28F.
+    4. Drop to 27F.
+    """
+  with_tool(() => {
+    expect run_command("explain '64F hold stable 48h; drop by 2; drop 28; drop to 27'")
+      == prints(explanation)
+    expect run_command("explain '64F hold 3d; drop 2'") == refuses(refusal)
+  })
+}
+
 test "points at a mistake that comes after a tab or a line break" with scenarios {
   space = each("\t", "\n", "\r")
   message = "expected a time in whole minutes, such as 48h or 2d4h30m"
