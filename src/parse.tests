@@ -67,6 +67,8 @@ test "a mistake is refused, with its column" {
     ("18C until SG>1.020", 13, "expected < or <="),
     ("18C until SG<1020", 14, "expected a gravity"),
     ("18C; drop 20", 11, "isn't a drop from 18"),
+    ("20F; drop 25", 11, "drop by 25"),
+    ("64F; drop 2C", 12, "can't mix"),
     ("18C; drop by -1", 11, "isn't a drop from 18"),
     ("-9C; drop by 999", 11, "below -999"),
     ("18C; 1/12h to 21", 6, "begins with + or -"),
@@ -108,6 +110,34 @@ test "each number takes only the signs that make sense there" {
     expect parse("{before}{signs}{after}") succeeds
   } else {
     expect parse("{before}{signs}{after}") fails ParseError { .. }
+  }
+}
+
+type Hundredths = Int where -1000 <= it <= 4000
+
+test "a drop only goes below 28F if it says to or by" (drawn: Hundredths) {
+  number = units.Degrees.units(each(drawn, 2799, 2800))
+  letter = each("F", "C")
+  word = each("", "to ", "by ")
+  unit = each("", letter, " °{letter}")
+  (earlier, later) = each(("", ""), ("+1/1h to 70; 64{letter} hold 1d; ", " for 2d; 64{letter}"))
+  before = "64{letter}; {earlier}drop "
+  line = "{before}{word}{number}{unit}{later}"
+
+  if letter == "F" and word == "" and number < 28 {
+    _ = parse(line) catch e {
+      expect e.offset == before.size
+      expect e.message.contains("drop to {units.degrees_text(number)} ")
+      expect e.message.ends_with("drop by {units.degrees_text(number.abs())}")
+      return
+    }
+
+    panic("the line was accepted")
+  } else if word == "by " and number < 0 {
+    expect parse(line) fails ParseError { .. }
+  } else {
+    target = if word == "by " { 64 - number } else { number }
+    expect parse(line) == parse("64{letter}; {earlier}{target}{letter}{later}")
   }
 }
 
