@@ -2,8 +2,7 @@
 
 ## Open questions about the spec
 - **Is `drop 2` "to 2 degrees" or "by 2 degrees"?** It's read as *to* 2, the usual cold crash. The
-  explanation and the remaining line both say "to", and `drop by 2` gives the other meaning. So
-  `64F; drop 2` calls for 2F, which would freeze the beer. Should a bare `drop` be refused in F?
+  explanation and the remaining line both say "to", and `drop by 2` gives the other meaning.
 - **Does `+1/12h` move in steps or smoothly?** In steps, as a person would set a tank: one degree
   after each full 12 hours. The ramp ends when it reaches its target.
 - **How flat is "stable", and how long a gap is too long?** SG has to stay within 0.001, highest to
@@ -56,6 +55,8 @@
 - A schedule that starts after the time asked about is refused.
 - A ramp whose sign points away from its target, or that is already there, is refused. So is a
   `drop` to a higher temperature.
+- In a Fahrenheit line, a `drop` below 28 with neither `to` nor `by` is refused, even with an `F`
+  after its number. The refusal offers both, and for `drop -5` they're `drop to -5` and `drop by 5`.
 - A ramp's last move is smaller if a whole one would overshoot.
 - The remaining line of a finished schedule is just its last temperature.
 - Case doesn't matter in a line. A `°`, a last `;` and `hold until` for `until` are allowed.

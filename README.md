@@ -38,7 +38,7 @@ hold or a ramp. The first step needs a temperature, and the last temperature sta
 | Write | For |
 |-|-|
 | `18C`, `64.5F` | Set the temperature. A line uses C or F throughout |
-| `drop 2`, `drop to 2` | Lower it **to** 2 degrees |
+| `drop 2`, `drop to 2` | Lower it **to** 2 degrees. In F, a number below 28 needs `to` or `by` |
 | `drop by 2` | Lower it by 2 degrees |
 | `hold 3d`, `for 3d` | Wait. Times look like `90m`, `48h`, `1.5d` or `2d4h30m` |
 | `until SG<1.020`, `until SG<=1.020` | Wait for such a reading |

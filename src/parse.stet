@@ -9,6 +9,9 @@ const letters = ascii_set_where(c => c is 'a'..='z')
 const numerals = ascii_set("0123456789.+-")
 const span_characters = ascii_set_where(c => c is 'a'..='z' | '0'..='9' | '.')
 
+// Beer freezes below this, so a `drop` with a lower number has to say `to` or `by`.
+const lowest_bare_drop_fahrenheit: Temperature = 28
+
 pub fn parse(line: Str, local: Zone = Zone.new_utc()) -> Schedule {
   lowered = line.lower_ascii()
   var parser = Parser { scanner: scan.new(lowered) }
@@ -73,9 +76,16 @@ fn Parser.setting(edit self, previous: Temperature?) -> Temperature? {
 fn Parser.drop_from(edit self, current: Temperature) -> Temperature {
   start = @next_offset()
   is_relative = @keyword("by")
-  if not is_relative { _ = @keyword("to") }
+  is_bare = not is_relative and not @keyword("to")
   amount = @temperature()
   _ = @unit()
+
+  if is_bare and @scale == :fahrenheit and amount < lowest_bare_drop_fahrenheit {
+    to = units.degrees_text(amount)
+    by = units.degrees_text(amount.abs())
+    advice = "Write drop to {to} if you mean it, or else drop by {by}"
+    fail @scanner.error_at(start, "that would freeze the beer. {advice}")
+  }
 
   target = if is_relative { current - amount } else { amount }
   if target > current {
