@@ -136,6 +136,31 @@ test "writes what remains of the spec's tag" with scenarios {
   })
 }
 
+test "samples count as stable up to 36h apart, unless the tag has its own gap" with scenarios {
+  usual = "20C until stable 48h; 10C hold 1d; drop 2"
+  daily: List<Text> = ["01 08:00", "02 08:05", "03 08:10"]
+  (line, days, at, left): (Str, List<Text>, Str, Str) = each(
+    (usual, daily, "2027-01-03 09:00", "10C hold 23h10m; drop to 2"),
+    (
+      usual,
+      ["01 08:00", "02 20:01", "03 08:01", "04 20:01"],
+      "2027-01-04 21:01",
+      "10C hold 23h; drop to 2",
+    ),
+    (
+      "20C until stable 48h gap 24h; 15C until stable 72h gap 36h; drop 2",
+      daily,
+      "2027-01-03 09:00",
+      "20C until stable 48h gap 24h; 15C until stable 72h; drop to 2",
+    ),
+  )
+  log = "time,sg\n" + days.map(day => "2027-01-{day},1.010\n").join("")
+  with_tool(() => {
+    expect run_command("remaining '{line}' - --at '{at}'", input: log)
+      == prints("from {at}; {left}")
+  })
+}
+
 test "a hold runs by the clock, with the log on standard input" with scenarios {
   with_tool(() => {
     empty = "time,sg\n"
