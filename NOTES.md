@@ -5,9 +5,6 @@
   explanation and the remaining line both say "to", and `drop by 2` gives the other meaning.
 - **Does `+1/12h` move in steps or smoothly?** In steps, as a person would set a tank: one degree
   after each full 12 hours. The ramp ends when it reaches its target.
-- **How flat is "stable", and how long a gap is too long?** SG has to stay within 0.001, highest to
-  lowest, with at most 24 hours between readings. A tag can set both, with `within` and `gap`. Daily
-  readings that are each five minutes later never count as stable. A 26h default would let them.
 - **Can `hold stable 48h` end at once, if SG was already stable when it began?** No. It lasts at
   least 48 hours. `until stable 48h` is the form that can.
 - **What should a reading that's entered late do?** If its time is before a handover, it can't end a
@@ -35,6 +32,7 @@
    a minute of a hold is lost or added.
 6. A line or a log that can't be understood is refused, with the place of the mistake.
 7. A last reading that may have been cut short of its third decimal never ends a step.
+8. The next shift, following the remaining line, allows just the gaps that the original line allowed.
 
 ## Other rules
 - One reading is enough to meet `SG<`, so a wrong low reading ends the step until it's taken out of
@@ -58,6 +56,7 @@
 - In a Fahrenheit line, a `drop` below 28 with neither `to` nor `by` is refused, even with an `F`
   after its number. The refusal offers both, and for `drop -5` they're `drop to -5` and `drop by 5`.
 - A ramp's last move is smaller if a whole one would overshoot.
+- The remaining line leaves out `gap 36h`, which is the default, and keeps any other gap.
 - The remaining line of a finished schedule is just its last temperature.
 - Case doesn't matter in a line. A `°`, a last `;` and `hold until` for `until` are allowed.
 - Numbers are never rounded. Gravity is 0.800 to 1.500 with up to six decimals, which keeps out

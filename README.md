@@ -22,7 +22,7 @@ unless `--at` gives another time.
     Step  State  Began             Plan
     1     done   2027-01-01 08:00  Hold 18C until SG is below 1.020.
     2     now    2027-01-03 20:00  Raise 18C to 21C, by 1C every 12h. This takes 36h.
-    3     ahead  -                 Hold 21C for at least 48h, and until SG has been stable for 48h (within 0.001, no gap over 24h).
+    3     ahead  -                 Hold 21C for at least 48h, and until SG has been stable for 48h (within 0.001, no gap over 36h).
     4     ahead  -                 Drop to 2C.
 
     Remaining:
@@ -50,8 +50,9 @@ hold or a ramp. The first step needs a temperature, and the last temperature sta
 | `from 2027-01-04 14:37;` | Before the first step: start then, and not at the log's first row |
 
 A reading is *stable* for 48h if the readings up to it go back at least 48 hours, with no more than
-0.001 between the highest and the lowest, and no gap over 24 hours. To choose those two limits,
-write `stable 48h within 0.002 gap 12h`, or either part alone.
+0.001 between the highest and the lowest, and no gap over 36 hours. So daily samples needn't be on
+the dot, but a missed day starts the count again. To choose those two limits, write
+`stable 48h within 0.002 gap 12h`, or either part alone.
 
 ## The log
 
@@ -95,7 +96,7 @@ same time zone. If it didn't, the program would crash and print no line.
 
 **Only tested:**
 - That a line, a log or a local time is read as what it means. That includes finding the log's first
-  time, keeping all of its readings, and filling in 0.001 and 24 hours as the limits of stability.
+  time, keeping all of its readings, and filling in 0.001 and 36 hours as the limits of stability.
 - That a mistake is refused, with its place. That includes a last reading that may be unfinished,
   for which generated logs are cut off at every byte.
 - That the commands pass on the right line, log and time, and all that `explain` and `follow` say in

@@ -33,7 +33,7 @@ test "explains the spec's tag" with scenarios {
   expected = """
     1. Hold 18C until SG is below 1.020.
     2. Raise 18C to 21C, by 1C every 12h. This takes 36h.
-    3. Hold 21C for at least 48h, and until SG has been stable for 48h (within 0.001, no gap over 24h).
+    3. Hold 21C for at least 48h, and until SG has been stable for 48h (within 0.001, no gap over 36h).
     4. Drop to 2C.
     """
   with_tool(() => { expect run_command("explain {tag}") == prints(expected) })
@@ -71,7 +71,7 @@ test "a low drop in Fahrenheit has to say to or by" with scenarios {
                         ^
     """
   explanation = """
-    1. Hold 64F for at least 48h, and until SG has been stable for 48h (within 0.001, no gap over 24h).
+    1. Hold 64F for at least 48h, and until SG has been stable for 48h (within 0.001, no gap over 36h).
     2. Drop to 62F.
     3. Drop to 28F.
     4. Drop to 27F.
@@ -112,7 +112,7 @@ test "follows the spec's tag through a log" with scenarios {
     Step  State  Began             Plan
     1     done   2027-01-01 08:00  Hold 18C until SG is below 1.020.
     2     now    2027-01-03 20:00  Raise 18C to 21C, by 1C every 12h. This takes 36h.
-    3     ahead  -                 Hold 21C for at least 48h, and until SG has been stable for 48h (within 0.001, no gap over 24h).
+    3     ahead  -                 Hold 21C for at least 48h, and until SG has been stable for 48h (within 0.001, no gap over 36h).
     4     ahead  -                 Drop to 2C.
 
     Remaining:

@@ -35,7 +35,7 @@ test "other spellings" {
     ("18C; drop 18", "18C; 18C"),
     ("18C; +1/1h to 21; drop by 2", "18C; +1/1h to 21; 19C"),
     ("18C; -1C/1d to 4C", "18C; 18C -1/24h to 4"),
-    ("18C hold stable 2d", "18C hold 2d and until stable 2d within 0.001 gap 24h"),
+    ("18C hold stable 2d", "18C hold 2d and until stable 2d within 0.001 gap 36h"),
   )
   expect parse(other) == parse(usual)
 }

@@ -20,13 +20,24 @@ test "a timed hold, before the first reading" {
 }
 
 test "a stable hold says how far it has got, and where a gap broke it" {
-  expect status("21C hold stable 72h", "2027-01-03 10:00") == """
+  expect status("21C hold stable 72h gap 24h", "2027-01-03 10:00") == """
     At 2027-01-03 10:00: step 1 of 1. The tank should be at 21C.
     The hold has at least 22h to go.
     Readings have been steady for 23h, and 72h is needed.
     The count began again at 2027-01-02 09:00, after a gap of 25h.
     Take a reading within 22h, or the count begins again.
     The last reading was SG 1.010, at 2027-01-03 08:00 (2h ago).
+    """
+}
+
+test "by default, a sample that's an hour late keeps the count going" {
+  expect status("21C until stable 48h", "2027-01-02 10:00") == """
+    At 2027-01-02 10:00: step 1 of 1. The tank should be at 21C.
+    The hold ends at the first reading that meets its condition.
+    Readings have been steady for 25h, and 48h is needed.
+    Take a reading within 35h, or the count begins again.
+    The last reading was SG 1.011, at 2027-01-02 09:00 (1h ago).
+    Left out: 1 later reading.
     """
 }
 
@@ -41,7 +52,7 @@ test "a stable hold says when a reading is overdue" {
 }
 
 test "a reading that's due this minute isn't overdue" {
-  expect status("21C until stable 48h", "2027-01-02 08:00") == """
+  expect status("21C until stable 48h gap 24h", "2027-01-02 08:00") == """
     At 2027-01-02 08:00: step 1 of 1. The tank should be at 21C.
     The hold ends at the first reading that meets its condition.
     Readings have been steady for 0m, and 48h is needed.

@@ -19,7 +19,9 @@ pub data Hold { length: Span = 0, until: Condition? = none }
 pub type Condition = below(Gravity) | at_most(Gravity) | stable(Stability)
 
 pub const default_tolerance: Tolerance = 0.001
-pub const default_max_gap: Period = 24 * 60
+
+// This allows daily samples that aren't taken on the dot, but not a missed day.
+pub const default_max_gap: Period = 36 * 60
 
 pub data Stability {
   period: Period,

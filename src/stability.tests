@@ -1,4 +1,4 @@
-const two_days = Stability { period: 48 * 60 }
+const two_days = Stability { period: 48 * 60, max_gap: 24 * 60 }
 
 // Each pair is a time in minutes and a gravity.
 fn first_stable(rows: [(Int, Gravity)], earliest: Int = 0) -> Size? {
