@@ -1,25 +1,7 @@
 # Notes
 
 ## Open questions about the spec
-- **Is `drop 2` "to 2 degrees" or "by 2 degrees"?** It's read as *to* 2, the usual cold crash. The
-  explanation and the remaining line both say "to", and `drop by 2` gives the other meaning.
-- **Does `+1/12h` move in steps or smoothly?** In steps, as a person would set a tank: one degree
-  after each full 12 hours. The ramp ends when it reaches its target.
-- **Can `hold stable 48h` end at once, if SG was already stable when it began?** No. It lasts at
-  least 48 hours. `until stable 48h` is the form that can.
-- **What should a reading that's entered late do?** If its time is before a handover, it can't end a
-  step of the remaining line, though it ends that step of the original. If it's put between older
-  rows, it can spoil a stable period, and the original line goes back a step. Ruling out either
-  would take a record of what earlier runs saw, and the program keeps none.
-- **May a step end on a reading from earlier in the minute that it began?** It may. If a stable
-  1.021 and then 1.015 share a minute, `until SG<1.020; until stable 48h` ends both steps. To
-  prevent that, the remaining line would have to name a row as well as a minute, or the log allow
-  one row a minute.
-- **Should the remaining line always give its offset from UTC?** It's left out to keep the tag
-  short, so on a computer in another time zone a hold silently gains or loses the difference.
-- **Should a time that the clocks show twice need its offset?** It's guessed, by the rule below. An
-  hourly log's second 02:00 is taken for the first, and so is a lone reading in the second pass,
-  which can put it before a handover. The alternative is to refuse the log until an offset is added.
+None.
 
 ## Rules that must always hold
 1. Steps run in the order written, and neither time nor a row added to the end of the log sends the
@@ -32,16 +14,25 @@
    a minute of a hold is lost or added.
 6. A line or a log that can't be understood is refused, with the place of the mistake.
 7. A last reading that may have been cut short of its third decimal never ends a step.
-8. The next shift, following the remaining line, allows just the gaps that the original line allowed.
+8. The next shift, following the remaining line, allows just the gaps that the original line
+   allowed.
 
 ## Other rules
+- `drop 2` means *to* 2. The explanation and the remaining line both say "to".
+- A ramp moves in steps: `+1/12h` is one degree after each full 12 hours.
+- `hold stable 48h` lasts at least 48 hours, even if SG was already stable when it began.
+  `until stable 48h` is the form that can end at once.
 - One reading is enough to meet `SG<`, so a wrong low reading ends the step until it's taken out of
   the log. One reading can end several steps.
 - Only a reading taken at or after the end of a step's timed part can end it. Earlier ones, even
   from before the line's `from`, still count toward stability.
 - The tank's measured temperature is ignored. A step doesn't wait for the tank to get there.
 - Seconds are dropped from times. A reading's stability is judged from its own row and those above
-  it, but any reading in the minute that a step began can end that step.
+  it, but any reading in the minute that a step began can end that step. So if a stable 1.021 and
+  then 1.015 share a minute, `until SG<1.020; until stable 48h` ends both steps.
+- The program keeps no record between runs. A reading that's entered late, with a time before a
+  handover, can't end a step of the remaining line, though it ends that step of the original. One
+  that's put between older rows can spoil a stable period, and send the original line back a step.
 - A log is refused if a time goes backward, has no time of day, or was skipped by the clocks. So
   is one with two `time` or `sg` columns, or a row with more or fewer cells than the heading.
 - A last reading that may be unfinished is refused whatever time is asked about, and even if it has
@@ -50,6 +41,7 @@
   program writes such a time with its offset.
 - Where a zone's offset isn't whole minutes, or is a day or more, the program writes times in UTC,
   with a `Z`.
+- Apart from those two cases, the remaining line gives no offset from UTC.
 - A schedule that starts after the time asked about is refused.
 - A ramp whose sign points away from its target, or that is already there, is refused. So is a
   `drop` to a higher temperature.

@@ -69,6 +69,17 @@ decimal isn't noticed: `1.052` counts, even if the logger was writing `1.0524`.
 The exit code is 1 if the line or the log can't be followed, 2 for a wrong command or a file that
 can't be read, 3 if the answer was lost, and 101 for a crash or for help that couldn't be printed.
 
+## Getting the times right
+
+- **Write offsets in the log if the repeated hour matters.** When the clocks go back, they show an
+  hour twice. A time in it is taken for the first, unless that is before the row above, so it can
+  be an hour early. `2027-10-31 02:30+01:00` leaves no doubt.
+- **Use one time zone for every shift.** The remaining line's `from` usually has no offset, so on a
+  computer in another zone a hold gains or loses the difference. Set `TZ` if the computers differ.
+- **Enter all readings before handing over.** The program keeps no record between runs, and a
+  reading from before the handover can't end a step of the remaining line. If one is entered late,
+  put it in its place in the log, and hand over again from the older line.
+
 ## What's proved, and what's tested
 
 The proofs start from a line and a log that have been read, and stop before the answer is put into

@@ -161,6 +161,20 @@ test "samples count as stable up to 36h apart, unless the tag has its own gap" w
   })
 }
 
+test "a late entry takes effect by handing over again from the older line" with scenarios {
+  older = "18C until SG<1.020; drop 2"
+  newer = "from 2027-01-02 09:00; 18C until SG<1.020; drop to 2"
+  log = "time,sg\n2027-01-01 08:00,1.052\n"
+  with_late_entry = "{log}2027-01-02 08:00,1.019\n"
+  at = "--at '2027-01-02 09:00'"
+  with_tool(() => {
+    expect run_command("remaining '{older}' - {at}", input: log) == prints(newer)
+    expect run_command("remaining '{newer}' - {at}", input: with_late_entry) == prints(newer)
+    expect run_command("remaining '{older}' - {at}", input: with_late_entry)
+      == prints("from 2027-01-02 09:00; 2C")
+  })
+}
+
 test "a hold runs by the clock, with the log on standard input" with scenarios {
   with_tool(() => {
     empty = "time,sg\n"
