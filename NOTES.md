@@ -8,7 +8,7 @@ None.
    tank back a step.
 2. A step ends as soon as its time is served and its condition is met, and never before.
 3. Gravity is only called stable when readings span the whole period, agree with each other, and
-   have no gap that's too long.
+   have no gap that's too long. In a smoothed line, that's asked of the smoothed SGs.
 4. A ramp never passes its target, and never moves faster than the tag says.
 5. The next shift, following the remaining line, does just what the original line called for. Not
    a minute of a hold is lost or added.
@@ -16,14 +16,27 @@ None.
 7. A last reading that may have been cut short of its third decimal never ends a step.
 8. The next shift, following the remaining line, allows just the gaps that the original line
    allowed.
+9. In a smoothed line, `SG<` or `SG<=` ends a step only when more than half of a window of three or
+   more readings meet it.
+10. A row added to the end of the log never changes an earlier reading's smoothed SG.
+11. The next shift, following the remaining line, smooths just as the original did.
 
 ## Other rules
 - `drop 2` means *to* 2. The explanation and the remaining line both say "to".
 - A ramp moves in steps: `+1/12h` is one degree after each full 12 hours.
 - `hold stable 48h` lasts at least 48 hours, even if SG was already stable when it began.
   `until stable 48h` is the form that can end at once.
-- One reading is enough to meet `SG<`, so a wrong low reading ends the step until it's taken out of
-  the log. One reading can end several steps.
+- Without `smooth`, one reading is enough to meet `SG<`, so a wrong low reading ends the step until
+  it's taken out of the log. One reading, or its smoothed SG, can end several steps.
+- `smooth 6h;` may come once, before the first step, on either side of any `from`. Its length is at
+  least a minute. One among the steps is refused, with the advice that it goes before the first.
+- A reading's window is itself and the readings in the rows above it that are no more than that
+  length older, even from before the line's `from`. Each row with an `sg` counts, even if it shares
+  its minute with another.
+- A reading's smoothed SG is its window's median, or the higher of the middle two. With fewer than
+  three readings there is none, and for every condition it's as if that reading weren't taken.
+- In a smoothed line, `follow` gives the last reading as it was logged, and then its smoothed SG or
+  that it has none. Its lines on steadiness go by the smoothed SGs, and wait until there is one.
 - Only a reading taken at or after the end of a step's timed part can end it. Earlier ones, even
   from before the line's `from`, still count toward stability.
 - The tank's measured temperature is ignored. A step doesn't wait for the tank to get there.
@@ -49,7 +62,8 @@ None.
   after its number. The refusal offers both, and for `drop -5` they're `drop to -5` and `drop by 5`.
 - A ramp's last move is smaller if a whole one would overshoot.
 - The remaining line leaves out `gap 36h`, which is the default, and keeps any other gap.
-- The remaining line of a finished schedule is just its last temperature.
+- The remaining line has any `smooth` straight after its `from`, even if no condition is left. That
+  of a finished schedule is just its `from` and its last temperature.
 - Case doesn't matter in a line. A `°`, a last `;` and `hold until` for `until` are allowed.
 - Numbers are never rounded. Gravity is 0.800 to 1.500 with up to six decimals, which keeps out
   1020 and degrees Plato, and `within` is at most 0.100. Temperatures are -999 to 999 with up to two
