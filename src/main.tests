@@ -161,6 +161,51 @@ test "samples count as stable up to 36h apart, unless the tag has its own gap" w
   })
 }
 
+test "a smoothed line judges smoothed SGs, and hands its smoothing over" with scenarios {
+  (line, rows, at, left): (Str, List<Text>, Str, Str) = each(
+    (
+      "smooth 2h; 18C until SG<1.020; 20C hold 1d; drop 2",
+      ["07:59,1.019", "09:00,1.019", "10:00,1.018", "11:00,1.021"],
+      "2027-01-01 12:00",
+      "smooth 2h; 20C hold 23h; drop to 2",
+    ),
+    (
+      "from 2027-01-01 09:10; smooth 6h; 18C until SG<1.020; 20C hold 1d; drop 2",
+      ["07:00,1.022", "08:00,1.021", "09:00,1.019", "10:00,1.018", "11:00,1.019"],
+      "2027-01-01 12:30",
+      "smooth 6h; 20C hold 22h30m; drop to 2",
+    ),
+    (
+      "smooth 2h; 20C until stable 3h; 10C hold 1d; drop 2",
+      ["08:00,1.010", "09:00,1.011", "10:00,1.010", "11:00,1.013", "12:00,0.990", "13:00,1.011"],
+      "2027-01-01 14:00",
+      "smooth 2h; 10C hold 23h; drop to 2",
+    ),
+    (
+      "smooth 1h; 18C until SG<=1.020; drop 2",
+      ["08:00,1.021", "08:15,1.020", "08:30,1.020"],
+      "2027-01-01 08:30",
+      "2C",
+    ),
+  )
+  log = "time,sg\n" + rows.map(row => "2027-01-01 {row}\n").join("")
+  with_tool(() => {
+    expect run_command("remaining '{line}' - --at '{at}'", input: log)
+      == prints("from {at}; {left}")
+  })
+}
+
+test "points at a smooth that's among the steps" with scenarios {
+  expected = """
+    smooth goes before the first step
+      18C until SG<1.020; smooth 6h; drop 2
+                          ^
+    """
+  with_tool(() => {
+    expect run_command("explain '18C until SG<1.020; smooth 6h; drop 2'") == refuses(expected)
+  })
+}
+
 test "a late entry takes effect by handing over again from the older line" with scenarios {
   older = "18C until SG<1.020; drop 2"
   newer = "from 2027-01-02 09:00; 18C until SG<1.020; drop to 2"

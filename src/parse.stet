@@ -15,24 +15,49 @@ const lowest_bare_drop_fahrenheit: Temperature = 28
 pub fn parse(line: Str, local: Zone = Zone.new_utc()) -> Schedule {
   lowered = line.lower_ascii()
   var parser = Parser { scanner: scan.new(lowered) }
-  start = parser.start(local)
+  (start, smoothing) = parser.opening(local)
   var steps = List<Step>()
   loop {
     steps.push(parser.step(steps.last()?.final_temperature()))
     has_separator = parser.scanner.eat_token(";")
     if parser.scanner.skip_to_token() is none { break }
+    parser.refuse_smoothing("smooth goes before the first step")
     if not has_separator {
       fail parser.scanner.error("expected ; or the end of the line")
     }
   }
 
-  Schedule { start, scale: parser.scale else panic("the first step names a scale"), steps }
+  scale = parser.scale else panic("the first step names a scale")
+  Schedule { start, smoothing, scale, steps }
 }
 
 // `scale` is the one that the line's first temperature names.
 type Parser { scanner: Scanner, scale: Scale? = none }
 
-// Reads the `from 2027-01-05 14:30;` that may begin a line.
+// Reads the `from` and the `smooth` that may begin a line, in either order.
+fn Parser.opening(edit self, local: Zone) -> (Minute?, Period?) {
+  before_start = @smoothing()
+  start = @start(local)
+  smoothing = before_start else @smoothing()
+  @refuse_smoothing("a line can only have one smooth")
+  (start, smoothing)
+}
+
+// Reads a `smooth 6h;`, if one comes next.
+fn Parser.smoothing(edit self) -> Period? {
+  if not @keyword("smooth") { return none }
+
+  length = @period()
+  @scanner.expect_token(";")
+  length
+}
+
+fn Parser.refuse_smoothing(edit self, complaint: Str) {
+  start = @next_offset()
+  if @keyword("smooth") { fail @scanner.error_at(start, complaint) }
+}
+
+// Reads a `from 2027-01-05 14:30;`, if one comes next.
 fn Parser.start(edit self, local: Zone) -> Minute? {
   if not @keyword("from") { return none }
 

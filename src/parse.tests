@@ -23,6 +23,9 @@ test "a step's options" {
 
 expect parse("From 1970-01-01T02:05Z ; 18C").start == 125
 expect parse("18C").start is none
+expect parse("smooth 6h; 18C").smoothing == 360
+expect parse("smooth 1m; 18C").smoothing == 1
+expect parse("18C").smoothing is none
 
 test "other spellings" {
   (other, usual) = each(
@@ -36,6 +39,8 @@ test "other spellings" {
     ("18C; +1/1h to 21; drop by 2", "18C; +1/1h to 21; 19C"),
     ("18C; -1C/1d to 4C", "18C; 18C -1/24h to 4"),
     ("18C hold stable 2d", "18C hold 2d and until stable 2d within 0.001 gap 36h"),
+    (" SMOOTH 0.25d ; 18C", "smooth 6h; 18C"),
+    ("smooth 6h; from 2027-01-05 14:30; 18C", "from 2027-01-05 14:30; smooth 6h; 18C"),
   )
   expect parse(other) == parse(usual)
 }
@@ -81,6 +86,19 @@ test "a mistake is refused, with its column" {
     ("18C; +1/12h to 18", 6, "can't rise from 18 to 18"),
     ("18C; -1/12h to 18", 6, "can't fall from 18 to 18"),
     ("18C; +1/12h to 21 next 5h", 24, "as in next in 5h"),
+    ("smooth; 18C", 7, "expected a time"),
+    ("smooth 18C", 8, "expected a time"),
+    ("smooth 0m; 18C", 8, "at least a minute"),
+    ("smooth 6h 18C", 11, "expected"),
+    ("smooth 6h;", 11, "first step needs a temperature"),
+    ("smooth 6h; smooth 6h; 18C", 12, "only have one smooth"),
+    ("smooth 6h; from 2027-01-05 14:30; smooth 2h; 18C", 35, "only have one smooth"),
+    ("from 2027-01-05 14:30; smooth 6h; smooth 2h; 18C", 35, "only have one smooth"),
+    ("from 2027-01-05 14:30; smooth 6h; from 2027-01-05 14:30; 18C", 35, "needs a temperature"),
+    ("18C; smooth 6h; drop 2", 6, "goes before the first step"),
+    ("18C smooth 6h until SG<1.020", 5, "goes before the first step"),
+    ("18C until SG<1.020 smooth 6h", 20, "goes before the first step"),
+    ("smooth 6h; 18C; drop 2; smooth", 25, "goes before the first step"),
   )
   _ = parse(line) catch e {
     expect e.column == column and e.message.contains(words)
@@ -104,6 +122,7 @@ test "each number takes only the signs that make sense there" {
     ("9C until SG<", "1.020", ["", "+"]),
     ("9C until stable 2d within ", "0.002", ["", "+"]),
     ("9C until stable 2d gap ", "1d", [""]),
+    ("smooth ", "6h; 9C", [""]),
   )
   signs = "{each("", "+", "-")}{each("", "+", "-")}"
   if allowed.has(signs) {

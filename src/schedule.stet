@@ -2,8 +2,9 @@
 import ./times { Minute }
 import ./units { Gravity, Increment, Period, Scale, Span, Temperature, Tolerance }
 
-// With no `start`, a schedule begins at the log's first row.
-pub data Schedule { start: Minute?, scale: Scale, steps: Steps }
+// With no `start`, a schedule begins at the log's first row. With `smoothing`, which is a window's
+// length, its conditions judge smoothed SGs in place of the readings.
+pub data Schedule { start: Minute?, smoothing: Period?, scale: Scale, steps: Steps }
 
 pub type Steps = List<Step> where it.size > 0
 

@@ -6,11 +6,19 @@ import ./parse
 import ./progress { Progress, is_history }
 import ./readings { Reading, TankLog, in_order }
 import ./schedule { Schedule }
+import ./smoothing
 import ./times { Minute }
 import ./write
 
 // `log` has only the readings that had been taken by `so_far.now`. The rest are just counted.
-pub data Tank { plan: Schedule, log: List<Reading>, so_far: Progress, later_readings: Size }
+// `smoothed` has the smoothed SGs of `log`, if the plan asks for them.
+pub data Tank {
+  plan: Schedule,
+  log: List<Reading>,
+  smoothed: List<Reading>?,
+  so_far: Progress,
+  later_readings: Size,
+}
 
 pub type NotStarted = no_start | starts_at(Minute)
 
@@ -38,15 +46,24 @@ pub fn Tank.at(now: Minute, take plan: Schedule, log: TankLog) -> Tank {
   if start > now { fail NotStarted.starts_at(start) }
 
   taken = log.readings.partition_point(reading => reading.time <= now)
-  so_far = progress.follow(plan.steps, start, log.readings[..taken], now)
+  known = log.readings[..taken]
+  smoothed = plan.smoothing.map(length => smoothing.smooth(known, length))
+  so_far = progress.follow(plan.steps, start, smoothed else known, now)
   proof forward.history_stays(so_far, plan.steps, log.readings, taken)
-  Tank { plan, log: log.readings[..taken], so_far, later_readings: log.readings.size - taken }
+  Tank { plan, log: known, smoothed, so_far, later_readings: log.readings.size - taken }
 }
 
-// It says when it starts, so the next shift can follow it through the same log.
+// It says when it starts, so the next shift can follow it through the same log. A finished schedule
+// has no more use for smoothing.
 pub fn Tank.remaining(self) -> Schedule {
   steps = handover.remaining(@plan.steps, @so_far)
-  Schedule { start: @so_far.now, scale: @plan.scale, steps }
+  is_finished = @so_far.current() >= @plan.steps.size
+  Schedule {
+    start: @so_far.now,
+    smoothing: if is_finished { none } else { @plan.smoothing },
+    scale: @plan.scale,
+    steps,
+  }
 }
 
 // The proofs are about the remaining schedule, but the next shift only gets this line. So it's read

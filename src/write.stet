@@ -7,6 +7,7 @@ import ./units { Temperature, degrees_text, density_text, span_text }
 pub fn line(plan: Schedule, local: Zone) -> Text {
   var parts = List<Text>()
   if plan.start is some(start) { parts.push("from {times.text(start, local)}") }
+  if plan.smoothing is some(length) { parts.push("smooth {span_text(length)}") }
   for index in 0..plan.steps.size { parts.push(step_code(plan, index)) }
   parts.join("; ")
 }

@@ -7,6 +7,7 @@ test "a tidy line is written as it was" {
     "from 2027-01-05 14:30; 19C +1/12h to 21 next in 5h1m; 21C",
     "64F hold 13d5h; 60F hold 28h and until stable 48h within 0.002 gap 8h; 70F",
     "-1C; -0.25/1h30m to -2; until SG<=0.9985; until stable 24h",
+    "from 2027-01-05 14:30; smooth 6h; 18C until SG<1.020",
   )
   expect line(parse(tag), Zone.new_utc()) == tag
 }
