@@ -9,6 +9,10 @@ pub fn explain(plan: Schedule, local: Zone) -> Text {
   var text = ""
   if plan.start is some(start) { text.add("From {times.text(start, local)}:\n") }
   for index in 0..plan.steps.size { text.add("{index + 1}. {step_text(plan, index)}\n") }
+  if plan.smoothing is some(length) {
+    text.add("SG is the median of the last {span_text(length)} of readings.\n")
+  }
+
   text
 }
 

@@ -195,6 +195,73 @@ test "a smoothed line judges smoothed SGs, and hands its smoothing over" with sc
   })
 }
 
+test "explains a smoothed line" with scenarios {
+  expected = """
+    From 2027-01-01 08:00:
+    1. Hold 18C until SG is below 1.020.
+    2. Drop to 2C.
+    SG is the median of the last 6h of readings.
+    """
+  with_tool(() => {
+    expect run_command("explain 'smooth 360m; from 2027-01-01 08:00; 18C until SG<1.020; drop 2'")
+      == prints(expected)
+  })
+}
+
+test "follow shows a wild reading as it was logged, and then its smoothed SG" with scenarios {
+  log = """
+    time,sg
+    2027-01-01 08:00,1.050
+    2027-01-01 08:15,1.049
+    2027-01-01 08:30,1.048
+    2027-01-01 08:40,
+    2027-01-01 08:45,1.012
+    2027-01-01 09:15,1.047
+    """
+  expected = """
+    At 2027-01-01 09:00: step 1 of 2. The tank should be at 18C.
+    The hold ends at the first reading that meets its condition.
+    The last reading was SG 1.012, at 2027-01-01 08:45 (15m ago).
+    Its smoothed SG is 1.049, the median of 4 readings in 1h.
+    Left out: 1 later reading.
+
+    Step  State  Began             Plan
+    1     now    2027-01-01 08:00  Hold 18C until SG is below 1.020.
+    2     ahead  -                 Drop to 2C.
+
+    Remaining:
+    from 2027-01-01 09:00; smooth 1h; 18C until SG<1.020; drop to 2
+    """
+  line = "'smooth 1h; 18C until SG<1.020; drop 2'"
+  with_tool(() => {
+    expect run_command("follow {line} - --at '2027-01-01 09:00'", input: log) == prints(expected)
+  })
+}
+
+test "a reading with no smoothed SG doesn't add to the steady time" with scenarios {
+  rows = ["08", "09", "10", "11", "20"].map(hour => "2027-01-01 {hour}:00,1.010\n")
+  log = "time,sg\n{rows.join("")}"
+  expected = """
+    At 2027-01-01 21:00: step 1 of 2. The tank should be at 20C.
+    The hold ends at the first reading that meets its condition.
+    Readings have been steady for 1h, and 6h is needed.
+    A smoothed SG is needed within 26h, or the count begins again.
+    The last reading was SG 1.010, at 2027-01-01 20:00 (1h ago).
+    It has no smoothed SG, which takes 3 readings in 2h.
+
+    Step  State  Began             Plan
+    1     now    2027-01-01 08:00  Hold 20C until SG has been stable for 6h (within 0.001, no gap over 36h).
+    2     ahead  -                 Drop to 2C.
+
+    Remaining:
+    from 2027-01-01 21:00; smooth 2h; 20C until stable 6h; drop to 2
+    """
+  line = "'smooth 2h; 20C until stable 6h; drop 2'"
+  with_tool(() => {
+    expect run_command("follow {line} - --at '2027-01-01 21:00'", input: log) == prints(expected)
+  })
+}
+
 test "points at a smooth that's among the steps" with scenarios {
   expected = """
     smooth goes before the first step

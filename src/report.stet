@@ -6,6 +6,7 @@ import ./handover
 import ./progress
 import ./ramp
 import ./schedule { Hold, Ramp, Stability, Step }
+import ./smoothing
 import ./stability
 import ./tank { Tank }
 import ./times
@@ -13,6 +14,7 @@ import ./units { Scale, Temperature, density_text, span_text }
 
 pub fn report(state: Tank, local: Zone) -> Text {
   var status = [headline(state, local)] + outlook(state, local) + [last_reading(state, local)]
+  if last_smoothed(state) is some(line) { status.push(line) }
   if state.later_readings > 0 {
     status.push("Left out: {state.later_readings.with_noun("later reading", "later readings")}.")
   }
@@ -59,7 +61,7 @@ fn hold_outlook(rest: Hold) -> Text {
 
 // Says how long gravity has been steady, what stops that from being longer, and when a gap would.
 fn steadiness(state: Tank, rule: Stability, local: Zone) -> List<Text> {
-  log = state.log
+  log = state.smoothed else state.log
   last = log.last() else return []
   first = stability.longest_run(log, log.size - 1, rule).first
   steady = "Readings have been steady for {span_text(last.time - log[first].time)}"
@@ -72,11 +74,18 @@ fn steadiness(state: Tank, rule: Stability, local: Zone) -> List<Text> {
     )
   }
 
+  // One more reading may not be enough to give a smoothed SG.
+  (request, wanted) = if state.smoothed is none {
+    ("Take a reading", "A reading")
+  } else {
+    ("A smoothed SG is needed", "A smoothed SG")
+  }
+
   due_in = last.time + rule.max_gap - state.so_far.now
   if due_in >= 0 {
-    lines.push("Take a reading within {span_text(due_in)}, or the count begins again.")
+    lines.push("{request} within {span_text(due_in)}, or the count begins again.")
   } else {
-    lines.push("A reading is {span_text(-due_in)} overdue, so the count will begin again.")
+    lines.push("{wanted} is {span_text(-due_in)} overdue, so the count will begin again.")
   }
 
   lines
@@ -87,6 +96,21 @@ fn last_reading(state: Tank, local: Zone) -> Text {
   age = span_text(state.so_far.now - last.time)
   taken = times.text(last.time, local)
   "The last reading was SG {density_text(last.gravity)}, at {taken} ({age} ago)."
+}
+
+// Says what smoothing made of the last reading.
+fn last_smoothed(state: Tank) -> Text? {
+  length = try state.plan.smoothing
+  if state.log.is_empty() { return none }
+
+  size = smoothing.last_window_size(state.log, length)
+  within = "readings in {span_text(length)}"
+  if size < smoothing.fewest_readings {
+    return "It has no smoothed SG, which takes {smoothing.fewest_readings} {within}."
+  }
+
+  last = state.smoothed?.last() else panic("a full window has a smoothed SG")
+  "Its smoothed SG is {density_text(last.gravity)}, the median of {size} {within}."
 }
 
 fn step_table(state: Tank, local: Zone) -> Text {

@@ -4,9 +4,9 @@ import ./readings
 const rows = "time,sg\n2027-01-01 08:00,1.012\n2027-01-02 09:00,1.011\n2027-01-03 08:00,1.010\n"
 
 // Returns the paragraph above the table.
-fn status(line: Str, at: Str) -> Text {
+fn status(line: Str, at: Str, log: Str = rows) -> Text {
   utc = Zone.new_utc()
-  state = Tank.at(times.read(at, utc), parse.parse(line), readings.read_log(rows, utc))
+  state = Tank.at(times.read(at, utc), parse.parse(line), readings.read_log(log, utc))
   report(state, utc).cut_text("\n\n").0
 }
 
@@ -75,5 +75,45 @@ test "a finished schedule keeps its last temperature" {
   expect status("18C; -4/1h to 2", "2027-01-03 08:00") == """
     At 2027-01-03 08:00: finished. The tank should be at 2C.
     The last reading was SG 1.010, at 2027-01-03 08:00 (0m ago).
+    """
+}
+
+test "a smoothed line, before the first reading" {
+  expect status("from 2027-01-01 06:00; smooth 6h; 21C until stable 2h", "2027-01-01 07:00") == """
+    At 2027-01-01 07:00: step 1 of 1. The tank should be at 21C.
+    The hold ends at the first reading that meets its condition.
+    There are no readings yet.
+    Left out: 3 later readings.
+    """
+}
+
+test "nothing is said about steadiness until there's a smoothed SG" {
+  expect status("smooth 47h59m; 21C until stable 2h", "2027-01-03 08:00") == """
+    At 2027-01-03 08:00: step 1 of 1. The tank should be at 21C.
+    The hold ends at the first reading that meets its condition.
+    The last reading was SG 1.010, at 2027-01-03 08:00 (0m ago).
+    It has no smoothed SG, which takes 3 readings in 47h59m.
+    """
+}
+
+test "readings with no smoothed SG don't bridge a gap, and the next one can be overdue" {
+  clock = ["08:00", "08:30", "09:00", "10:30", "12:00", "12:30", "13:00"]
+  log = "time,sg\n" + clock.map(time => "2027-01-01 {time},1.010\n").join("")
+  expect status("smooth 1h; 21C until stable 3h gap 2h", "2027-01-01 17:00", log) == """
+    At 2027-01-01 17:00: step 1 of 1. The tank should be at 21C.
+    The hold ends at the first reading that meets its condition.
+    Readings have been steady for 0m, and 3h is needed.
+    The count began again at 2027-01-01 13:00, after a gap of 4h.
+    A smoothed SG is 2h overdue, so the count will begin again.
+    The last reading was SG 1.010, at 2027-01-01 13:00 (4h ago).
+    Its smoothed SG is 1.010, the median of 3 readings in 1h.
+    """
+}
+
+test "a finished schedule still gives the smoothed SG" {
+  expect status("smooth 2d; 18C", "2027-01-03 08:00") == """
+    At 2027-01-03 08:00: finished. The tank should be at 18C.
+    The last reading was SG 1.010, at 2027-01-03 08:00 (0m ago).
+    Its smoothed SG is 1.011, the median of 3 readings in 48h.
     """
 }

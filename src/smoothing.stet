@@ -25,3 +25,10 @@ pub fn smooth(log: [Reading], length: Period) -> List<Reading> {
 
   smoothed
 }
+
+// Returns the number of readings in the last one's window.
+pub fn last_window_size(log: [Reading], length: Period) -> Size {
+  require log.size > 0
+
+  log.count(reading => log[log.size - 1].time - reading.time <= length)
+}
