@@ -106,19 +106,36 @@ fn looks_stable(seen: [Sample], period: Int, gap: Int) -> Bool {
   window.all(a => window.all(b => a.points - b.points <= 1))
 }
 
+// The sample in the middle of each one's window, or the higher of the middle two.
+fn medians(samples: [Sample], window: Int) -> List<Sample> {
+  var found = List<Sample>()
+  for at, sample in samples {
+    recent = samples[..at + 1].filter(other => other.minute >= sample.minute - window)
+    if recent.size < 3 { continue }
+    highest_first = recent.map(other => other.points).sorted().reversed()
+    found.push(Sample { minute: sample.minute, points: highest_first[(recent.size - 1) / 2] })
+  }
+
+  found
+}
+
 test "matches the model, with the first tag and with a new one every minute" (
   orders: Orders,
   rows: Rows,
   lead: Lead,
   has_from: Bool,
+  drawn_window: Several,
 ) {
+  window: Int? = each(none, drawn_window)
   cellar = each(Cellar.all)
   local = zone.parse_posix(cellar.rule) else panic("that's a valid rule")
   start = cellar.change - lead
 
   // The log opens with a row that has no gravity. If the tag has a `from`, that row is earlier.
   opened = cellar.clock(if has_from { -lead - 1 } else { -lead })
-  tag = if has_from { "from {cellar.clock(-lead)}; {tag_for(orders)}" } else { tag_for(orders) }
+  from = if has_from { "from {cellar.clock(-lead)}; " } else { "" }
+  smooth = if window is some(minutes) { "smooth {minutes}m; " } else { "" }
+  tag = "{smooth}{from}{tag_for(orders)}"
   var samples = List<Sample>(), csv = "time,sg\n{opened},\n", taken = 0
   for row in rows {
     taken += row.wait
@@ -131,6 +148,7 @@ test "matches the model, with the first tag and with a new one every minute" (
   var brewer = Brewer {}, handed_over = tag
   for minute in 0..=last_minute {
     brewer.seen = samples.filter(sample => sample.minute <= minute)
+    if window is some(minutes) { brewer.seen = medians(brewer.seen, minutes) }
     brewer.watch(orders, minute)
 
     state = Tank.at(start + minute, plan, log)
@@ -141,6 +159,8 @@ test "matches the model, with the first tag and with a new one every minute" (
       Tank.at(start + minute, parse.parse(handed_over, local), log).remaining_line(local)
     expect handed_over == state.remaining_line(local)
     expect handed_over.starts_with("from {cellar.clock(minute - lead)}")
+    is_finished = brewer.began.size - 2 == orders.size
+    expect handed_over.contains("; smooth ") == (window is not none and not is_finished)
     expect parse.parse(handed_over, local).steps[0].temperature.units == brewer.degrees * 100
   }
 }

@@ -62,6 +62,26 @@ expect_line 'Readings have been steady for 69d10h40m, and 69d10h41m is needed.'
 "$PROGRAM" follow '18C until stable 100000m within 0.1' year.csv --at '2027-03-11 10:40' > out
 expect_line 'At 2027-03-11 10:40: finished. The tank should be at 18C.'
 
+# Smoothing has two seconds for a year, whatever the window's length.
+follow_smoothed() (
+  ulimit -t 2
+  "$PROGRAM" follow "smooth $1; 18C until stable 300d; drop 2" "$2" --at '2027-12-31 23:59' > out
+)
+
+follow_smoothed 1m year.csv
+expect_line 'It has no smoothed SG, which takes 3 readings in 1m.'
+follow_smoothed 6h year.csv
+expect_line 'Its smoothed SG is 0.97458, the median of 361 readings in 6h.'
+follow_smoothed 180d year.csv
+expect_line 'Its smoothed SG is 1.104, the median of 259201 readings in 180d.'
+follow_smoothed 3652425d year.csv
+expect_line 'Its smoothed SG is 1.2372, the median of 525600 readings in 3652425d.'
+
+# The readings swing between the ends of the range, and so does the median of an odd count.
+awk -F, 'NR == 1 { print; next } { print $1 "," (NR % 2 ? "0.800" : "1.499999") }' year.csv > wild.csv
+follow_smoothed 180d wild.csv
+expect_line 'Its smoothed SG is 0.800, the median of 259201 readings in 180d.'
+
 # A line that's nearly as long as one argument can be.
 long=$(awk 'BEGIN { printf "18C"; for (step = 0; step < 12000; step++) printf "; hold 1m" }')
 "$PROGRAM" follow "$long" tank.csv --at '2027-01-09 15:59' > out
