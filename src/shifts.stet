@@ -5,6 +5,7 @@ import ./forward
 import ./progress { temperature }
 import ./readings { TankLog, in_order }
 import ./schedule { Schedule }
+import ./smoothing { judged, judged_only_grows }
 import ./tank { Tank }
 import ./times { Minute }
 
@@ -32,10 +33,15 @@ pub proof fn later_run_never_goes_back(
       }
   }
 
-  spec known = earlier.readings.size
+  spec all = judged(log.readings, plan.smoothing)
+  spec known = judged(earlier.readings, plan.smoothing).size
+  judged_only_grows(log.readings, plan.smoothing, earlier.readings.size, 0)
+  prove judged(earlier.readings, plan.smoothing) == all[..known]
   if Tank.at(now, plan, earlier) returns before {
     after = Tank.at(later, plan, log)
-    forward.never_goes_back(plan.steps, log.readings, known, before.so_far, after.so_far)
+    prove progress.is_history(before.so_far, plan.steps, all[..known])
+    prove progress.is_history(after.so_far, plan.steps, all)
+    forward.never_goes_back(plan.steps, all, known, before.so_far, after.so_far)
   }
 }
 
@@ -65,12 +71,19 @@ pub proof fn next_shift_agrees(
       }
   }
 
-  spec known = earlier.readings.size
+  spec all = judged(log.readings, plan.smoothing)
+  spec known = judged(earlier.readings, plan.smoothing).size
+  judged_only_grows(log.readings, plan.smoothing, earlier.readings.size, now)
+  prove judged(earlier.readings, plan.smoothing) == all[..known]
   if Tank.at(now, plan, earlier) returns handed_over {
     original = Tank.at(later, plan, log).so_far
     resumed = Tank.at(later, handed_over.remaining(), log).so_far
-    faithful.handover_changes_nothing(
-      plan.steps, log.readings, known, handed_over.so_far, original, resumed,
-    )
+    prove progress.is_history(handed_over.so_far, plan.steps, all[..known])
+    prove progress.is_history(original, plan.steps, all)
+    prove progress.is_history(resumed, handed_over.remaining().steps, all) by {
+      cases handed_over.so_far.current() < plan.steps.size
+    }
+
+    faithful.handover_changes_nothing(plan.steps, all, known, handed_over.so_far, original, resumed)
   }
 }

@@ -6,7 +6,7 @@ import ./parse
 import ./progress { Progress, is_history }
 import ./readings { Reading, TankLog, in_order }
 import ./schedule { Schedule }
-import ./smoothing
+import ./smoothing { judged }
 import ./times { Minute }
 import ./write
 
@@ -39,8 +39,14 @@ pub fn Tank.at(now: Minute, take plan: Schedule, log: TankLog) -> Tank {
   claim if succeeds { result.plan == old plan and result.so_far.now == now }
   claim if succeeds { has_readings_so_far(result, log.readings) }
 
+  claim if succeeds {
+    (result.smoothed else result.log) == judged(result.log, plan.smoothing)
+  }
+
   // Leaving out the later readings makes no difference to the steps.
-  claim if succeeds { is_history(result.so_far, plan.steps, log.readings) }
+  claim if succeeds {
+    is_history(result.so_far, plan.steps, judged(log.readings, plan.smoothing))
+  }
 
   start = plan.start else log.first_time else fail NotStarted.no_start
   if start > now { fail NotStarted.starts_at(start) }
@@ -49,7 +55,13 @@ pub fn Tank.at(now: Minute, take plan: Schedule, log: TankLog) -> Tank {
   known = log.readings[..taken]
   smoothed = plan.smoothing.map(length => smoothing.smooth(known, length))
   so_far = progress.follow(plan.steps, start, smoothed else known, now)
-  proof forward.history_stays(so_far, plan.steps, log.readings, taken)
+  proof smoothing.judged_only_grows(log.readings, plan.smoothing, taken, now + 1)
+  proof forward.history_stays(
+    so_far,
+    plan.steps,
+    judged(log.readings, plan.smoothing),
+    judged(known, plan.smoothing).size,
+  )
   Tank { plan, log: known, smoothed, so_far, later_readings: log.readings.size - taken }
 }
 
