@@ -45,6 +45,45 @@ pub proof fn later_run_never_goes_back(
   }
 }
 
+// A later run on the same line has every smoothed SG that the earlier one had, unchanged.
+pub proof fn later_run_keeps_smoothed_gravities(
+  plan: Schedule,
+  earlier: TankLog,
+  log: TankLog,
+  now: Minute,
+  later: Minute,
+) {
+  require now <= later, in_order(log.readings), has_grown_from(log, earlier)
+  claim if Tank.at(now, plan, earlier) returns before and before.smoothed is some(had) {
+    Tank.at(later, plan, log).smoothed is some(has) and had.is_prefix_of(has)
+  }
+
+  if Tank.at(now, plan, earlier) returns before {
+    after = Tank.at(later, plan, log)
+    prove before.log.size <= after.log.size
+    prove before.log == after.log[..before.log.size]
+    judged_only_grows(after.log, plan.smoothing, before.log.size, 0)
+  }
+}
+
+// Until the schedule is finished, the next shift has the same window and the same smoothed SGs as a
+// run on the original, whatever has happened to the log since the handover.
+pub proof fn next_shift_smooths_alike(
+  plan: Schedule,
+  earlier: TankLog,
+  log: TankLog,
+  now: Minute,
+  later: Minute,
+) {
+  require now <= later, in_order(earlier.readings), in_order(log.readings)
+  claim if Tank.at(now, plan, earlier) returns handed_over
+      and handed_over.so_far.current() < plan.steps.size
+      and Tank.at(later, plan, log) returns original {
+    resumed = Tank.at(later, handed_over.remaining(), log)
+    resumed.plan.smoothing == plan.smoothing and resumed.smoothed == original.smoothed
+  }
+}
+
 // The next shift's run on the remaining schedule isn't refused. It calls for the same temperature
 // as a run on the original, and has begun the same steps since the handover, at the same minutes.
 pub proof fn next_shift_agrees(

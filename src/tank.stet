@@ -39,6 +39,7 @@ pub fn Tank.at(now: Minute, take plan: Schedule, log: TankLog) -> Tank {
   claim if succeeds { result.plan == old plan and result.so_far.now == now }
   claim if succeeds { has_readings_so_far(result, log.readings) }
 
+  claim if succeeds { (result.smoothed is none) == (plan.smoothing is none) }
   claim if succeeds {
     (result.smoothed else result.log) == judged(result.log, plan.smoothing)
   }
