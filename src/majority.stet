@@ -47,7 +47,7 @@ pub proof fn low_gravity_takes_a_majority(
   }
 }
 
-// This is said of the last of `rows`, in the ticket's own terms and with no median.
+// This is about the window of the last of `rows`. It shares nothing with smoothing.stet.
 spec fn has_majority(rows: [Reading], length: Int, condition: Condition) -> Bool {
   last = rows.last() else return false
   window = rows.filter(row => last.time - row.time <= length)

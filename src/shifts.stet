@@ -36,11 +36,8 @@ pub proof fn later_run_never_goes_back(
   spec all = judged(log.readings, plan.smoothing)
   spec known = judged(earlier.readings, plan.smoothing).size
   judged_only_grows(log.readings, plan.smoothing, earlier.readings.size, 0)
-  prove judged(earlier.readings, plan.smoothing) == all[..known]
   if Tank.at(now, plan, earlier) returns before {
     after = Tank.at(later, plan, log)
-    prove progress.is_history(before.so_far, plan.steps, all[..known])
-    prove progress.is_history(after.so_far, plan.steps, all)
     forward.never_goes_back(plan.steps, all, known, before.so_far, after.so_far)
   }
 }
@@ -60,8 +57,6 @@ pub proof fn later_run_keeps_smoothed_gravities(
 
   if Tank.at(now, plan, earlier) returns before {
     after = Tank.at(later, plan, log)
-    prove before.log.size <= after.log.size
-    prove before.log == after.log[..before.log.size]
     judged_only_grows(after.log, plan.smoothing, before.log.size, 0)
   }
 }
@@ -113,7 +108,6 @@ pub proof fn next_shift_agrees(
   spec all = judged(log.readings, plan.smoothing)
   spec known = judged(earlier.readings, plan.smoothing).size
   judged_only_grows(log.readings, plan.smoothing, earlier.readings.size, now)
-  prove judged(earlier.readings, plan.smoothing) == all[..known]
   if Tank.at(now, plan, earlier) returns handed_over {
     original = Tank.at(later, plan, log).so_far
     resumed = Tank.at(later, handed_over.remaining(), log).so_far

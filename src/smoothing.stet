@@ -16,6 +16,7 @@ pub fn smooth(log: [Reading], length: Period) -> List<Reading> {
 
   var smoothed = List<Reading>(), window = Tally.new(), first = 0
   for last, reading in log {
+    // The readings so far are smoothed, and the tally has the window of the latest of them.
     invariant smoothed == medians(log[..last], length)
     invariant 0 <= first <= last and window.counted == gravities(log[first..last])
     invariant first == 0 or log[last - 1].time - log[first - 1].time > length
@@ -23,7 +24,6 @@ pub fn smooth(log: [Reading], length: Period) -> List<Reading> {
     window.add(reading.gravity)
     while reading.time - log[first].time > length {
       invariant 0 <= first <= last and window.counted == gravities(log[first..last + 1])
-      invariant first == 0 or reading.time - log[first - 1].time > length
 
       window.remove(log[first].gravity)
       first += 1
@@ -36,8 +36,6 @@ pub fn smooth(log: [Reading], length: Period) -> List<Reading> {
       proof only_median(last_window(log[..last + 1], length), gravity)
       smoothed.push(Reading { time: reading.time, gravity })
     }
-
-    prove log[..last + 1][..last] == log[..last]
   }
 
   smoothed
@@ -51,6 +49,7 @@ pub fn last_window_size(log: [Reading], length: Period) -> Size {
   log.count(reading => log[log.size - 1].time - reading.time <= length)
 }
 
+// The smoothed SGs, as they would be found by sorting each window afresh.
 pub spec fn medians(log: [Reading], length: Int) -> [Reading] {
   opaque
 
@@ -84,6 +83,7 @@ pub spec fn median(window: [Gravity]) -> Gravity {
   window.sorted()[window.size / 2]
 }
 
+// In a log that's in order, a window is a run of rows.
 proof fn window_is_from(log: [Reading], length: Int, first: Int) {
   require in_order(log), 0 <= first < log.size
   require log[log.size - 1].time - log[first].time <= length
@@ -92,11 +92,9 @@ proof fn window_is_from(log: [Reading], length: Int, first: Int) {
 
   spec opens = log[log.size - 1].time - length
   filter_none(log[..first], reading => reading.time >= opens)
-  filter_all(log[first..], reading => reading.time >= opens)
-  filter_join(log[..first], log[first..], reading => reading.time >= opens)
-  prove log[..first] + log[first..] == log
 }
 
+// Only one gravity has the middle rank.
 proof fn only_median(window: [Gravity], gravity: Gravity) {
   require window.size <= Size.max_items(), count_below(window, gravity.units) <= window.size / 2
   require window.size / 2 < count_below(window, gravity.units + 1)
