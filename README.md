@@ -48,11 +48,27 @@ hold or a ramp. The first step needs a temperature, and the last temperature sta
 | `+1/12h to 21`, `-2/1d to 4` | Move by that much after each interval, and end on reaching the target |
 | `+1/12h to 21 next in 5h` | The same, with the first move after 5 hours |
 | `from 2027-01-04 14:37;` | Before the first step: start then, and not at the log's first row |
+| `smooth 6h;` | Before the first step: judge each reading by the median of the last 6 hours |
 
 A reading is *stable* for 48h if the readings up to it go back at least 48 hours, with no more than
 0.001 between the highest and the lowest, and no gap over 36 hours. So daily samples needn't be on
 the dot, but a missed day starts the count again. To choose those two limits, write
 `stable 48h within 0.002 gap 12h`, or either part alone.
+
+## A floating sensor
+
+A sensor's readings wobble, and a bubble now and then gives a wild one. So begin its tag with
+`smooth`:
+
+    smooth 6h; 18C until SG<1.020; +1/12h to 21; hold stable 48h; drop 2
+
+A reading's *window* is itself and the readings above it that were taken at most 6 hours before it.
+Its *smoothed SG* is their median, or the higher of the middle two, and every condition judges that
+in place of the reading. With fewer than three readings in its window it has none, so it can't end
+a step or count toward `stable`. `follow` shows both the last reading and its smoothed SG.
+
+Smoothing delays a step by about half the window. Daily samples never fill a 6h window, so a step
+that waits for them would never end. Leave `smooth` off a tank that's sampled by hand.
 
 ## The log
 
@@ -85,7 +101,8 @@ can't be read, 3 if the answer was lost, and 101 for a crash or for help that co
 The proofs start from a line and a log that have been read, and stop before the answer is put into
 words. They're about runs that give an answer, and don't rule out a crash.
 
-**Proved,** for every schedule and log:
+**Proved,** for every schedule and log. In a smoothed line, it's the smoothed SGs that meet a
+condition or are called stable.
 - A schedule starts at its `from`, or else at the log's first time, and is followed unless that time
   is missing or still to come. Every reading up to the time asked about counts, and no later one.
 - Steps begin in order. Neither time nor rows added to the end of the log undo a step, or change
@@ -93,6 +110,10 @@ words. They're about runs that give an answer, and don't rule out a crash.
 - A step ends at the first minute when its time is served and a reading meets its condition, if it
   has one.
 - A reading is called stable exactly when it fits the definition above.
+- The smoothed SGs are exactly those defined above, and a row that's added to the end of the log
+  never changes an earlier one.
+- In a smoothed line, `SG<` or `SG<=` ends a step only when more than half of a window of three or
+  more readings meet it.
 - A hold calls for its own temperature, and a finished schedule for the one that its last step ended
   at. No temperature is called for that's colder or warmer than all of the schedule's.
 - A ramp has made every move that's due and no other, and never passes its target. It ends with the
@@ -100,6 +121,8 @@ words. They're about runs that give an answer, and don't rule out a crash.
 - From a handover on, the remaining schedule calls for the same temperatures as the original, in the
   same scale, and the steps after the current one begin at the same minutes. This holds as long as
   no row is added with a time before the handover.
+- The remaining schedule of one that isn't finished has the same window and the same smoothed SGs as
+  the original.
 - The readings of a log that's accepted are in order of time, and none is before its first time.
 
 **Checked on every run:** the remaining line reads back as exactly the remaining schedule, in the
@@ -111,10 +134,12 @@ same time zone. If it didn't, the program would crash and print no line.
 - That a mistake is refused, with its place. That includes a last reading that may be unfinished,
   for which generated logs are cut off at every byte.
 - That the commands pass on the right line, log and time, and all that `explain` and `follow` say in
-  words, including their count of how long readings have been steady.
+  words, including their count of how long readings have been steady and the smoothed SG that
+  `follow` shows.
 - That a long log is followed quickly. Each step with a condition may scan the log once, so a line
   with thousands of them takes seconds on a year of readings.
 
 One test compares the path from tag and log to remaining line with a minute-by-minute model. It
-hands the tank over every minute, in UTC and across four changes of the clocks. A script runs a year
-of readings, one a minute, with periods of up to 200 days. Each run takes under a second.
+hands the tank over every minute, with and without smoothing, in UTC and across four changes of the
+clocks. A script runs a year of readings, one a minute, with periods of up to 300 days and windows
+from a minute to 10,000 years. Each run takes under a second.
