@@ -78,7 +78,8 @@ follow_smoothed 3652425d year.csv
 expect_line 'Its smoothed SG is 1.2372, the median of 525600 readings in 3652425d.'
 
 # The readings swing between the ends of the range, and so does the median of an odd count.
-awk -F, 'NR == 1 { print; next } { print $1 "," (NR % 2 ? "0.800" : "1.499999") }' year.csv > wild.csv
+awk -F, 'NR == 1 { print; next } { print $1 "," (NR % 2 ? "0.800" : "1.499999") }' \
+  year.csv > wild.csv
 follow_smoothed 180d wild.csv
 expect_line 'Its smoothed SG is 0.800, the median of 259201 readings in 180d.'
 
