@@ -28,15 +28,12 @@ None.
   `until stable 48h` is the form that can end at once.
 - Without `smooth`, one reading is enough to meet `SG<`, so a wrong low reading ends the step until
   it's taken out of the log. One reading, or its smoothed SG, can end several steps.
-- `smooth 6h;` may come once, before the first step, on either side of any `from`. Its length is at
-  least a minute. One among the steps is refused, with the advice that it goes before the first.
-- A reading's window is itself and the readings in the rows above it that are no more than that
-  length older, even from before the line's `from`. Each row with an `sg` counts, even if it shares
-  its minute with another.
-- A reading's smoothed SG is its window's median, or the higher of the middle two. With fewer than
-  three readings there is none, and for every condition it's as if that reading weren't taken.
-- In a smoothed line, `follow` gives the last reading as it was logged, and then its smoothed SG or
-  that it has none. Its lines on steadiness go by the smoothed SGs, and wait until there is one.
+- `smooth 6h;` may come once, on either side of any `from`, and its length is at least a minute. One
+  among the steps is refused, with the advice that it goes before the first, even if it's a second.
+- Readings from before the line's `from` count toward a window. So does each row with an `sg`, even
+  if it shares its minute with another, so three rows in one minute give a smoothed SG.
+- In a smoothed line, `follow`'s lines on steadiness go by the smoothed SGs, and are left out until
+  there is one. A reading that has none doesn't put off the time when the next is due.
 - Only a reading taken at or after the end of a step's timed part can end it. Earlier ones, even
   from before the line's `from`, still count toward stability.
 - The tank's measured temperature is ignored. A step doesn't wait for the tank to get there.
