@@ -1,7 +1,14 @@
 # Notes
 
 ## Open questions about the spec
-None.
+- Should `--scale` convert the remaining line even where that changes the schedule? The ticket asks
+  for every temperature in it to be converted, but rounding a ramp can break rules 4 and 5.
+  `65F +1/12h to 66` takes 12 hours, and `18.3C +0.56/12h to 18.9` takes 24. For now the rules win,
+  and such a line stays in the tag's scale. That's so for most Fahrenheit ramps until their last
+  move.
+- Is a temperature that's rounded to the controller's tenth still "just what the original line
+  called for"? For now it is, so `64F hold 3d` is handed over as `17.8C`. The tag's own number is
+  then gone: 65F is handed over as 18.3C, which `--scale F` shows as 64.9F.
 
 ## Rules that must always hold
 1. Steps run in the order written, and neither time nor a row added to the end of the log sends the
@@ -20,6 +27,9 @@ None.
    more readings meet it.
 10. A row added to the end of the log never changes an earlier reading's smoothed SG.
 11. The next shift, following the remaining line, smooths just as the original did.
+12. `--scale` never changes which step `follow` reports, or when a step began.
+13. With `--scale`, the temperature that the tank should be at is shown within 0.05 of its exact
+    conversion.
 
 ## Other rules
 - `drop 2` means *to* 2. The explanation and the remaining line both say "to".
@@ -62,6 +72,13 @@ None.
 - The remaining line has any `smooth` straight after its `from`, even if no condition is left. That
   of a finished schedule is just its `from` and its last temperature.
 - Case doesn't matter in a line. A `°`, a last `;` and `hold until` for `until` are allowed.
-- Numbers are never rounded. Gravity is 0.800 to 1.500 with up to six decimals, which keeps out
-  1020 and degrees Plato, and `within` is at most 0.100. Temperatures are -999 to 999 with up to two
-  decimals. Years are 1970 to 9998, and a length of time is whole minutes, up to 10,000 years.
+- With `--scale`, the words go by the tag's own numbers. So a drop or a ramp is still called one
+  when rounding makes both of its ends the same.
+- The remaining line is converted only if, at every minute, it would be at the same step as the
+  original and call for the very temperature that `--scale` shows for the original. Its numbers also
+  have to be in a line's range. Otherwise all of it stays in the tag's scale, a note on standard
+  error says so, and the exit code is 0.
+- Numbers that are read are never rounded. Gravity is 0.800 to 1.500 with up to six decimals, which
+  keeps out 1020 and degrees Plato, and `within` is at most 0.100. Temperatures are -999 to 999 with
+  up to two decimals. Years are 1970 to 9998, and a length of time is whole minutes, up to 10,000
+  years.
