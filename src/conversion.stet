@@ -1,8 +1,14 @@
 // Turns a tag's degrees into those of the scale that's shown.
+import ./schedule { Schedule }
 import ./units { Degrees, Increment, Scale, Temperature }
 
 // The two scales may be the same, and then nothing is converted or rounded.
 pub data Conversion { from: Scale, to: Scale }
+
+// Unless a scale is `wanted`, a schedule is shown in its own.
+pub fn Conversion.new(plan: Schedule, wanted: Scale?) -> Conversion {
+  Conversion { from: plan.scale, to: wanted else plan.scale }
+}
 
 // Rounds to the nearest tenth, which is what a controller takes. The result may be outside the
 // range that a line can have.

@@ -1,14 +1,16 @@
 // Says in plain words what a line asks for.
 import zone { Zone }
+import ./conversion { Conversion }
 import ./ramp
 import ./schedule { Condition, Hold, Ramp, Schedule }
 import ./times
 import ./units { Scale, Temperature, density_text, span_text }
 
-pub fn explain(plan: Schedule, local: Zone) -> Text {
+pub fn explain(plan: Schedule, local: Zone, wanted: Scale?) -> Text {
+  shown = Conversion(plan, wanted)
   var text = ""
   if plan.start is some(start) { text.add("From {times.text(start, local)}:\n") }
-  for index in 0..plan.steps.size { text.add("{index + 1}. {step_text(plan, index)}\n") }
+  for index in 0..plan.steps.size { text.add("{index + 1}. {step_text(plan, index, shown)}\n") }
   if plan.smoothing is some(length) {
     text.add("SG is the median of the last {span_text(length)} of readings.\n")
   }
@@ -16,11 +18,11 @@ pub fn explain(plan: Schedule, local: Zone) -> Text {
   text
 }
 
-pub fn step_text(plan: Schedule, index: Size) -> Text {
+pub fn step_text(plan: Schedule, index: Size, shown: Conversion) -> Text {
   step = plan.steps[index]
-  temperature = plan.scale.show(step.temperature)
+  temperature = shown.show(step.temperature)
   match step.work {
-    :ramp(moving) => ramp_text(moving, step.temperature, plan.scale)
+    :ramp(moving) => ramp_text(moving, step.temperature, shown)
     :hold(hold) if hold != Hold {} => "Hold {temperature} {hold_text(hold)}."
     :hold(_) if plan.is_drop(index) => "Drop to {temperature}."
     :hold(_) => "Set {temperature}."
@@ -44,13 +46,14 @@ fn condition_text(condition: Condition) -> Text {
   }
 }
 
-fn ramp_text(moving: Ramp, from: Temperature, scale: Scale) -> Text {
+fn ramp_text(moving: Ramp, from: Temperature, shown: Conversion) -> Text {
   verb = if moving.target > from { "Raise" } else { "Lower" }
-  var pace = "by {scale.show(moving.increment)} every {span_text(moving.interval)}"
+  move = shown.to.show(shown.increment(moving.increment))
+  var pace = "by {move} every {span_text(moving.interval)}"
   if moving.first_wait != moving.interval {
     pace.add(", the first time after {span_text(moving.first_wait)}")
   }
 
   length = span_text(ramp.length(moving, from))
-  "{verb} {scale.show(from)} to {scale.show(moving.target)}, {pace}. This takes {length}."
+  "{verb} {shown.show(from)} to {shown.show(moving.target)}, {pace}. This takes {length}."
 }

@@ -12,9 +12,15 @@ import ./report
 import ./schedule { Schedule }
 import ./tank { Tank }
 import ./times { Minute }
+import ./units { Scale }
 
 // Reads a tank's temperature schedule, such as
 // '18C until SG<1.020; +1/12h to 21; hold stable 48h; drop 2'.
+data Options {
+  scale: Text?,  // show temperatures in C or F, whichever the line is in
+  command: Command,
+}
+
 type Command =
   | explain(line: Text)                               // say what each step of the line means
   | follow(line: Text, log: cli.FileOrDash, When)     // report where the tank is, from its CSV log
@@ -24,7 +30,7 @@ data When {
   at: Text?,  // a time such as '2027-01-05 14:30', in place of the present
 }
 
-Command is cli.Cli
+Options is cli.Cli { scale as "--scale SCALE", command as "COMMAND" }
 When is cli.Cli { at as "--at TIME" }
 
 // Why the command has no answer.
@@ -37,19 +43,24 @@ fn mistake(take message: Text) -> Refusal { Refusal { exit_code: 1, message } }
 fn misuse(take message: Text) -> Refusal { Refusal { exit_code: 2, message } }
 
 fn main() -> u8 {
-  command = cli.read<Command>("ferment") catch e { return cli.report(e) }
+  options = cli.read<Options>("ferment") catch e { return cli.report(e) }
   local = zone.local(system.time_zone()) catch e { return complain(2, "{e}") }
-  output = run(command, local) catch e { return complain(e.exit_code, e.message) }
+  output = run(options, local) catch e { return complain(e.exit_code, e.message) }
   io.write_stdout(output) catch e { return complain(3, "the output was lost: {e}") }
   0
 }
 
-fn run(command: Command, local: Zone) -> Text {
-  match command {
-    :explain(line) => explain.explain(read_line(line, local), local)
-    :follow(line, log, when) => report.report(read_tank(line, log, when, local), local)
+fn run(options: Options, local: Zone) -> Text {
+  wanted = read_scale(options)
+  match options.command {
+    :explain(line) => explain.explain(read_line(line, local), local, wanted)
+    :follow(line, log, when) => report.report(read_tank(line, log, when, local), local, wanted)
     :remaining(line, log, when) => "{read_tank(line, log, when, local).remaining_line(local)}\n"
   }
+}
+
+fn read_scale(options: Options) -> Scale? {
+  units.read_scale(try options.scale) else fail misuse("--scale: expected C or F")
 }
 
 fn read_tank(line: Str, file: cli.FileOrDash, when: When, local: Zone) -> Tank {

@@ -53,6 +53,85 @@ test "explains the other kinds of step" with scenarios {
   with_tool(() => { expect run_command("explain {line}") == prints(expected) })
 }
 
+test "explains a Fahrenheit line in Celsius" with scenarios {
+  line = "'64F until SG<1.020; +1/12h to 70; hold 2d; drop by 35'"
+  expected = """
+    1. Hold 17.8C until SG is below 1.020.
+    2. Raise 17.8C to 21.1C, by 0.56C every 12h. This takes 72h.
+    3. Hold 21.1C for 48h.
+    4. Drop to 1.7C.
+    """
+  with_tool(() => {
+    expect run_command("explain {line} --scale C") == prints(expected)
+  })
+}
+
+test "explains a line in the scale that's asked for, in either case" with scenarios {
+  (line, scale, expected) = each(
+    (
+      "32.09F hold 1h; drop to 31.95; drop to 31.91",
+      "c",
+      "1. Hold 0.1C for 1h.\n2. Drop to 0C.\n3. Drop to -0.1C.",
+    ),
+    (
+      "18.25C hold 3d; -0.25/6h to 17; drop -1",
+      "F",
+      """
+        1. Hold 64.9F for 72h.
+        2. Lower 64.9F to 62.6F, by 0.45F every 6h. This takes 30h.
+        3. Drop to 30.2F.
+        """,
+    ),
+    (
+      "64.25F hold 3d; -0.25/6h to 63",
+      "F",
+      "1. Hold 64.25F for 72h.\n2. Lower 64.25F to 63F, by 0.25F every 6h. This takes 30h.",
+    ),
+    ("999C", "f", "1. Set 1830.2F."),
+  )
+  with_tool(() => {
+    expect run_command("explain '{line}' --scale {scale}") == prints(expected)
+  })
+}
+
+test "the words and times go by the tag's numbers, and not the rounded ones" with scenarios {
+  line = "'65F +1/12h to 66; +0.01/1h to 66.02; drop by 0.01'"
+  expected = """
+    1. Raise 18.3C to 18.9C, by 0.56C every 12h. This takes 12h.
+    2. Raise 18.9C to 18.9C, by 0.01C every 1h. This takes 2h.
+    3. Drop to 18.9C.
+    """
+  with_tool(() => {
+    expect run_command("explain {line} --scale C") == prints(expected)
+  })
+}
+
+test "any other scale is a wrong command" with scenarios {
+  command =
+    each("explain {tag}", "explain 'hold x'", "follow {tag} tank.csv", "remaining {tag} tank.csv")
+  scale = each("K", "''", "CF", "celsius", "°C")
+  with_tool(() => {
+    expect run_command("{command} --scale {scale}")
+      == CommandResult { exit_code: 2, stderr: "ferment: --scale: expected C or F\n" }
+  })
+}
+
+test "a line is refused in its own numbers, whatever the scale" with scenarios {
+  command = "explain '{each("64F hold 3d; drop 2", "64F; +1/12h to 60", "64F; drop 70")}'"
+  with_tool(() => {
+    refusal = run_command(command)
+    expect refusal.exit_code == 1
+    expect run_command("{command} --scale C") == refusal
+  })
+}
+
+test "the help shows --scale" with scenarios {
+  command = each("", "explain", "follow", "remaining")
+  with_tool(() => {
+    expect run_command("{command} --help").stdout.contains("--scale")
+  })
+}
+
 test "points at a mistake in the line" with scenarios {
   expected = """
     a ramp can't rise from 18 to 12

@@ -1,6 +1,7 @@
 // What the follow command prints.
 import unicode
 import zone { Zone }
+import ./conversion { Conversion }
 import ./explain
 import ./handover
 import ./progress
@@ -12,40 +13,42 @@ import ./tank { Tank }
 import ./times
 import ./units { Scale, Temperature, density_text, span_text }
 
-pub fn report(state: Tank, local: Zone) -> Text {
-  var status = [headline(state, local)] + outlook(state, local) + [last_reading(state, local)]
+pub fn report(state: Tank, local: Zone, wanted: Scale? = none) -> Text {
+  shown = Conversion(state.plan, wanted)
+  var status = [headline(state, local, shown)] + outlook(state, local, shown)
+  status.push(last_reading(state, local))
   if last_smoothed(state) is some(line) { status.push(line) }
   if state.later_readings > 0 {
     status.push("Left out: {state.later_readings.with_noun("later reading", "later readings")}.")
   }
 
   remaining = "Remaining:\n{state.remaining_line(local)}\n"
-  "{status.join("\n")}\n\n{step_table(state, local)}\n{remaining}"
+  "{status.join("\n")}\n\n{step_table(state, local, shown)}\n{remaining}"
 }
 
-fn headline(state: Tank, local: Zone) -> Text {
+fn headline(state: Tank, local: Zone, shown: Conversion) -> Text {
   steps = state.plan.steps
   current = state.so_far.current()
   now = times.text(state.so_far.now, local)
-  target = state.plan.scale.show(progress.temperature(steps, state.so_far))
+  target = shown.show(progress.temperature(steps, state.so_far))
   place = if current < steps.size { "step {current + 1} of {steps.size}" } else { "finished" }
   "At {now}: {place}. The tank should be at {target}."
 }
 
 // Says what the current step is waiting for.
-fn outlook(state: Tank, local: Zone) -> List<Text> {
+fn outlook(state: Tank, local: Zone, shown: Conversion) -> List<Text> {
   step = state.plan.steps.get(state.so_far.current()) else return []
   rest = handover.rest_of(step, state.so_far.time_in_step())
   match rest.work {
-    :ramp(moving) => [ramp_outlook(moving, rest.temperature, state.plan.scale)]
+    :ramp(moving) => [ramp_outlook(moving, rest.temperature, shown)]
     :hold(hold) if hold.until is some(:stable(rule)) =>
       [hold_outlook(hold)] + steadiness(state, rule, local)
     :hold(hold) => [hold_outlook(hold)]
   }
 }
 
-fn ramp_outlook(rest: Ramp, from: Temperature, scale: Scale) -> Text {
-  next = scale.show(ramp.temperature_after(rest, from, rest.first_wait))
+fn ramp_outlook(rest: Ramp, from: Temperature, shown: Conversion) -> Text {
+  next = shown.show(ramp.temperature_after(rest, from, rest.first_wait))
   left = span_text(ramp.length(rest, from))
   "It goes to {next} in {span_text(rest.first_wait)}. The ramp ends in {left}."
 }
@@ -113,13 +116,13 @@ fn last_smoothed(state: Tank) -> Text? {
   "Its smoothed SG is {density_text(last.gravity)}, the median of {size} {within}."
 }
 
-fn step_table(state: Tank, local: Zone) -> Text {
+fn step_table(state: Tank, local: Zone, shown: Conversion) -> Text {
   current = state.so_far.current()
   var rows: List<List<Text>> = [["Step", "State", "Began", "Plan"]]
   for index in 0..state.plan.steps.size {
     stage = if index < current { "done" } else if index == current { "now" } else { "ahead" }
     began = if index <= current { times.text(state.so_far.began[index], local) } else { "-" }
-    rows.push(["{index + 1}", stage, began, explain.step_text(state.plan, index)])
+    rows.push(["{index + 1}", stage, began, explain.step_text(state.plan, index, shown)])
   }
 
   unicode.format_table(rows, [])

@@ -4,10 +4,10 @@ import ./readings
 const rows = "time,sg\n2027-01-01 08:00,1.012\n2027-01-02 09:00,1.011\n2027-01-03 08:00,1.010\n"
 
 // Returns the paragraph above the table.
-fn status(line: Str, at: Str, log: Str = rows) -> Text {
+fn status(line: Str, at: Str, log: Str = rows, wanted: Scale? = none) -> Text {
   utc = Zone.new_utc()
   state = Tank.at(times.read(at, utc), parse.parse(line), readings.read_log(log, utc))
-  report(state, utc).cut_text("\n\n").0
+  report(state, utc, wanted).cut_text("\n\n").0
 }
 
 test "a timed hold, before the first reading" {
@@ -16,6 +16,15 @@ test "a timed hold, before the first reading" {
     The hold ends in 1m.
     There are no readings yet.
     Left out: 3 later readings.
+    """
+}
+
+test "a ramp in the other scale is converted at each move, so rounding doesn't add up" {
+  expect status("50F +1/1h to 80", "2027-01-02 04:30", wanted: :celsius) == """
+    At 2027-01-02 04:30: step 1 of 1. The tank should be at 21.1C.
+    It goes to 21.7C in 30m. The ramp ends in 9h30m.
+    The last reading was SG 1.012, at 2027-01-01 08:00 (20h30m ago).
+    Left out: 2 later readings.
     """
 }
 

@@ -26,6 +26,10 @@ pub type Period = Span where it > 0
 
 const minutes_per_day = 24 * 60
 
+pub fn read_scale(text: Str) -> Scale? {
+  Scale.all.first_where(scale => scale.letter.equals_no_case_ascii(text))
+}
+
 pub fn read_temperature(text: Str) -> Temperature? { Temperature.of(try Degrees.read(text)) }
 pub fn read_gravity(text: Str) -> Gravity? { Gravity.of(try Density.read(text)) }
 pub fn read_tolerance(text: Str) -> Tolerance? { Tolerance.of(try Density.read(text)) }
