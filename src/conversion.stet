@@ -1,5 +1,6 @@
 // Turns a tag's degrees into those of the scale that's shown.
-import ./schedule { Schedule }
+import ./ramp
+import ./schedule { Ramp, Schedule, Step }
 import ./units { Degrees, Increment, Scale, Temperature }
 
 // The two scales may be the same, and then nothing is converted or rounded.
@@ -32,6 +33,37 @@ pub fn Conversion.increment(self, degrees: Increment) -> Degrees {
 }
 
 pub fn Conversion.show(self, degrees: Temperature) -> Text { @to.show(@temperature(degrees)) }
+
+// Returns the schedule in rounded numbers, for the next shift to follow. It's none if that would
+// call for anything but what's shown for `plan`, or if a number is out of a line's range.
+pub fn in_scale(plan: Schedule, scale: Scale) -> Schedule? {
+  if scale == plan.scale { return plan }
+
+  shown = Conversion(plan, scale)
+  var steps = List<Step>()
+  for step in plan.steps { steps.push(try shown.step(step)) }
+  Schedule { ..plan, scale, steps }
+}
+
+fn Conversion.step(self, step: Step) -> Step? {
+  from = try Temperature.of(@temperature(step.temperature))
+  :ramp(moving) = step.work else return Step { ..step, temperature: from }
+  rounded = Ramp {
+    ..moving,
+    increment: try Increment.of(@increment(moving.increment)),
+    target: try Temperature.of(@temperature(moving.target)),
+  }
+
+  // Rounding can add a move or lose one, and the error in a move builds up along the ramp.
+  if ramp.length(rounded, from) != ramp.length(moving, step.temperature) { return none }
+  var moves = 0
+  loop {
+    reached = ramp.after_moves(moving, step.temperature, moves)
+    if ramp.after_moves(rounded, from, moves) != @temperature(reached) { return none }
+    if reached == moving.target { return Step { temperature: from, work: :ramp(rounded) } }
+    moves += 1
+  }
+}
 
 // A half goes away from zero.
 fn nearest(numerator: Int, denominator: Int) -> Int {

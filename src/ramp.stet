@@ -18,8 +18,11 @@ pub fn temperature_after(ramp: Ramp, from: Temperature, elapsed: Span) -> Temper
   // It doesn't lag either. It has made every move that's due, and no other.
   claim is_on_course(ramp, from, elapsed, result)
 
-  due = moves_due(ramp, elapsed) * ramp.increment.units
-  change = Degrees.units(min(due, distance(from, ramp.target)))
+  after_moves(ramp, from, moves_due(ramp, elapsed))
+}
+
+pub fn after_moves(ramp: Ramp, from: Temperature, moves: Size) -> Temperature {
+  change = Degrees.units(min(moves * ramp.increment.units, distance(from, ramp.target)))
   if ramp.target > from { from + change } else { from - change }
 }
 
