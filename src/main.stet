@@ -33,6 +33,9 @@ data When {
 Options is cli.Cli { scale as "--scale SCALE", command as "COMMAND" }
 When is cli.Cli { at as "--at TIME" }
 
+// The note is for standard error, so that the output can still be used as a line.
+type Answer { output: Text, note: Text? = none }
+
 // Why the command has no answer.
 type Refusal { exit_code: u8, message: Text }
 
@@ -45,18 +48,35 @@ fn misuse(take message: Text) -> Refusal { Refusal { exit_code: 2, message } }
 fn main() -> u8 {
   options = cli.read<Options>("ferment") catch e { return cli.report(e) }
   local = zone.local(system.time_zone()) catch e { return complain(2, "{e}") }
-  output = run(options, local) catch e { return complain(e.exit_code, e.message) }
-  io.write_stdout(output) catch e { return complain(3, "the output was lost: {e}") }
+  answer = run(options, local) catch e { return complain(e.exit_code, e.message) }
+  io.write_stdout(answer.output) catch e { return complain(3, "the output was lost: {e}") }
+  if answer.note is some(note) { io.print_error("ferment: {note}") }
   0
 }
 
-fn run(options: Options, local: Zone) -> Text {
+fn run(options: Options, local: Zone) -> Answer {
   wanted = read_scale(options)
   match options.command {
-    :explain(line) => explain.explain(read_line(line, local), local, wanted)
-    :follow(line, log, when) => report.report(read_tank(line, log, when, local), local, wanted)
-    :remaining(line, log, when) => "{read_tank(line, log, when, local).remaining_line(local)}\n"
+    :explain(line) => Answer { output: explain.explain(read_line(line, local), local, wanted) }
+    :follow(line, log, when) => {
+      state = read_tank(line, log, when, local)
+      Answer { output: report.report(state, local, wanted), note: scale_note(state, wanted) }
+    }
+    :remaining(line, log, when) => {
+      state = read_tank(line, log, when, local)
+      Answer { output: "{state.remaining_line(local, wanted)}\n", note: scale_note(state, wanted) }
+    }
   }
+}
+
+// Says so if the remaining line isn't in the scale that was asked for.
+fn scale_note(state: Tank, wanted: Scale?) -> Text? {
+  scale = try wanted
+  if state.remaining_in(scale).scale == scale { return none }
+
+  kept = "the remaining line stays in {state.plan.scale.letter}"
+  reason = "it wouldn't be the same schedule in {scale.letter}"
+  "{kept}, since {reason}. Follow it with --scale {scale.letter}"
 }
 
 fn read_scale(options: Options) -> Scale? {

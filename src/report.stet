@@ -22,7 +22,7 @@ pub fn report(state: Tank, local: Zone, wanted: Scale? = none) -> Text {
     status.push("Left out: {state.later_readings.with_noun("later reading", "later readings")}.")
   }
 
-  remaining = "Remaining:\n{state.remaining_line(local)}\n"
+  remaining = "Remaining:\n{state.remaining_line(local, wanted)}\n"
   "{status.join("\n")}\n\n{step_table(state, local, shown)}\n{remaining}"
 }
 

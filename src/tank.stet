@@ -1,5 +1,6 @@
 // A schedule and a log together, at one minute.
 import zone { Zone }
+import ./conversion
 import ./forward
 import ./handover
 import ./parse
@@ -8,6 +9,7 @@ import ./readings { Reading, TankLog, in_order }
 import ./schedule { Schedule }
 import ./smoothing { judged }
 import ./times { Minute }
+import ./units { Scale }
 import ./write
 
 // `log` has only the readings that had been taken by `so_far.now`. The rest are just counted.
@@ -79,13 +81,22 @@ pub fn Tank.remaining(self) -> Schedule {
   }
 }
 
-// The proofs are about the remaining schedule, but the next shift only gets this line. So it's read
-// back, and a bug in writing or parsing stops the program before a wrong line is handed over.
-pub fn Tank.remaining_line(self, local: Zone) -> Text {
-  claim parse.parse(result, local) == @remaining()
+// The remaining schedule stays in the tag's scale if it can't be put in the one that's `wanted`.
+pub fn Tank.remaining_in(self, wanted: Scale?) -> Schedule {
+  claim if wanted is none or wanted == @plan.scale { result == @remaining() }
 
   rest = @remaining()
-  line = write.line(rest, local)
+  conversion.in_scale(rest, wanted else rest.scale) else rest
+}
+
+// The proofs are about the remaining schedule, but the next shift only gets this line. So it's read
+// back, and a bug in writing or parsing stops the program before a wrong line is handed over.
+pub fn Tank.remaining_line(self, local: Zone, wanted: Scale? = none) -> Text {
+  claim parse.parse(result, local) == @remaining_in(wanted)
+
+  // The words go by the tag's own numbers, so a drop that's rounded away is still called a drop.
+  rest = @remaining_in(wanted)
+  line = write.line(@remaining(), local, rest.scale)
   read_back = parse.parse(line, local) catch _ { panic("the remaining line can't be read back") }
   if read_back != rest { panic("the remaining line reads back as another schedule") }
   line

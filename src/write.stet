@@ -1,26 +1,30 @@
 // Writes a schedule as a line for a tag, leaving out what the parser would fill in.
 import zone { Zone }
+import ./conversion { Conversion }
 import ./schedule { Condition, Hold, Ramp, Schedule, Stability }
 import ./times
-import ./units { Temperature, degrees_text, density_text, span_text }
+import ./units { Scale, Temperature, degrees_text, density_text, span_text }
 
-pub fn line(plan: Schedule, local: Zone) -> Text {
+pub fn line(plan: Schedule, local: Zone, wanted: Scale? = none) -> Text {
+  shown = Conversion(plan, wanted)
   var parts = List<Text>()
   if plan.start is some(start) { parts.push("from {times.text(start, local)}") }
   if plan.smoothing is some(length) { parts.push("smooth {span_text(length)}") }
-  for index in 0..plan.steps.size { parts.push(step_code(plan, index)) }
+  for index in 0..plan.steps.size { parts.push(step_code(plan, index, shown)) }
   parts.join("; ")
 }
 
-fn step_code(plan: Schedule, index: Size) -> Text {
+fn step_code(plan: Schedule, index: Size, shown: Conversion) -> Text {
   step = plan.steps[index]
-  if plan.is_drop(index) { return "drop to {degrees_text(step.temperature)}" }
+  if plan.is_drop(index) {
+    return "drop to {degrees_text(shown.temperature(step.temperature))}"
+  }
 
-  setting = plan.scale.show(step.temperature)
+  setting = shown.show(step.temperature)
   work = match step.work {
     :hold(hold) if hold == Hold {} => return setting
     :hold(hold) => hold_code(hold)
-    :ramp(ramp) => ramp_code(ramp, step.temperature)
+    :ramp(ramp) => ramp_code(ramp, step.temperature, shown)
   }
 
   is_unchanged = index > 0 and plan.steps[index - 1].final_temperature() == step.temperature
@@ -54,10 +58,10 @@ fn stability_code(rule: Stability) -> Text {
   code
 }
 
-fn ramp_code(ramp: Ramp, from: Temperature) -> Text {
+fn ramp_code(ramp: Ramp, from: Temperature, shown: Conversion) -> Text {
   sign = if ramp.target > from { "+" } else { "-" }
-  pace = "{sign}{degrees_text(ramp.increment)}/{span_text(ramp.interval)}"
-  code = "{pace} to {degrees_text(ramp.target)}"
+  pace = "{sign}{degrees_text(shown.increment(ramp.increment))}/{span_text(ramp.interval)}"
+  code = "{pace} to {degrees_text(shown.temperature(ramp.target))}"
   if ramp.first_wait == ramp.interval {
     code
   } else {

@@ -24,3 +24,9 @@ test "any schedule reads back the same" (plan: Schedule) {
     expect parse(written, local) == plan
   }
 }
+
+test "a schedule that can be converted is written as just that" (plan: Schedule, scale: Scale) {
+  converted = conversion.in_scale(plan, scale) else return
+  if plan.steps.any(step => step.work is :ramp(ramp) and ramp.target == step.temperature) { return }
+  expect parse(line(plan, Zone.new_utc(), scale)) == converted
+}
