@@ -44,7 +44,7 @@ falling_year() {
   }'
 }
 
-# Each run below takes well under a second of CPU time, so this only stops one that has gone wrong.
+# No run below takes over two seconds of CPU time, so this only stops one that has gone wrong.
 ulimit -t 15
 
 # Gravity drifts too fast to be stable for 48 hours.
@@ -87,3 +87,14 @@ expect_line 'Its smoothed SG is 0.800, the median of 259201 readings in 180d.'
 long=$(awk 'BEGIN { printf "18C"; for (step = 0; step < 12000; step++) printf "; hold 1m" }')
 "$PROGRAM" follow "$long" tank.csv --at '2027-01-09 15:59' > out
 expect_line 'from 2027-01-09 15:59; 18C hold 1m'
+
+# Such a line of the longest ramps that can be converted, each of whose 11,100 moves is checked.
+long=$(awk 'BEGIN {
+  printf "-999F"
+  for (pair = 0; pair < 3900; pair++) printf ";+0.18/1m to999;-0.18/1m to-999"
+}')
+"$PROGRAM" follow "$long" tank.csv --at '2027-01-01 08:01' --scale C > out
+expect_line 'At 2027-01-01 08:01: step 2 of 7801. The tank should be at -572.7C.'
+tail -n 1 out | cut -d ';' -f 2,3 > start
+mv start out
+expect_line ' -572.7C +0.1/1m to 537.2; -0.1/1m to -572.8'
