@@ -1,4 +1,5 @@
 // Proves that the remaining schedule does just what the original would have done.
+import ./conversion { Conversion, are_alike }
 import ./forward
 import ./handover { remaining, rest_of }
 import ./progress { Progress, is_end, is_history, may_end, temperature }
@@ -45,6 +46,21 @@ pub proof fn handover_changes_nothing(
       ramp_resumes(moving, steps[done].temperature, so_far.time_in_step(), later - now)
     }
   }
+}
+
+// A remaining schedule that's been converted has the same steps at the same minutes, and calls for
+// just what's shown for the one that hasn't. So the proof above carries over to it.
+pub proof fn converting_changes_nothing(
+  shown: Conversion,
+  rest: Steps,
+  converted: Steps,
+  log: [Reading],
+  resumed: Progress,
+) {
+  require are_alike(shown, rest, converted)
+
+  claim is_history(resumed, converted, log) == is_history(resumed, rest, log)
+  claim temperature(converted, resumed) == shown.temperature(temperature(rest, resumed))
 }
 
 // The rest of an unfinished step may end at just the times that the whole step may.

@@ -1,6 +1,6 @@
 // A schedule and a log together, at one minute.
 import zone { Zone }
-import ./conversion
+import ./conversion { Conversion, are_alike }
 import ./forward
 import ./handover
 import ./parse
@@ -84,6 +84,12 @@ pub fn Tank.remaining(self) -> Schedule {
 // The remaining schedule stays in the tag's scale if it can't be put in the one that's `wanted`.
 pub fn Tank.remaining_in(self, wanted: Scale?) -> Schedule {
   claim if wanted is none or wanted == @plan.scale { result == @remaining() }
+  claim result == Schedule { ..@remaining(), scale: result.scale, steps: result.steps }
+  claim are_alike(
+    Conversion { from: @plan.scale, to: result.scale },
+    @remaining().steps,
+    result.steps,
+  )
 
   rest = @remaining()
   conversion.in_scale(rest, wanted else rest.scale) else rest
