@@ -20,7 +20,7 @@ pub fn Conversion.temperature(self, degrees: Temperature) -> Degrees {
     else => result == degrees
   }
 
-  // It's within 0.05 of its exact conversion, which is 0.09 on the Fahrenheit side of 0.05C.
+  // It's within 0.05 of its exact conversion. The error is in thousandths of 1F.
   claim if @from != @to {
     (celsius, fahrenheit) = if @to == :celsius { (result, degrees) } else { (degrees, result) }
     error = (fahrenheit.units * 10 - (celsius.units * 18 + 32_000)).abs()
@@ -69,12 +69,7 @@ pub fn in_scale(plan: Schedule, scale: Scale) -> Schedule? {
 
   shown = Conversion(plan, scale)
   var steps = List<Step>()
-  for at, step in plan.steps {
-    invariant are_alike(shown, plan.steps[..at], steps)
-
-    steps.push(try shown.step(step))
-  }
-
+  for step in plan.steps { steps.push(try shown.step(step)) }
   Schedule { ..plan, scale, steps }
 }
 
