@@ -10,7 +10,8 @@ Build it with `stet release -o out/ferment`, and put out/ on your PATH.
     ferment remaining LINE LOG [--at TIME]  only the line for the next shift
 
 Put the line in quotes. LOG is a file, or `-` for standard input. The answer is for the present,
-unless `--at` gives another time.
+unless `--at` gives another time. Each command also takes `--scale C` or `--scale F`, to show its
+temperatures in that scale.
 
     $ tag='18C until SG<1.020; +1/12h to 21; hold stable 48h; drop 2'
     $ ferment follow "$tag" examples/tank.csv --at '2027-01-04 14:37'
@@ -54,6 +55,26 @@ A reading is *stable* for 48h if the readings up to it go back at least 48 hours
 0.001 between the highest and the lowest, and no gap over 36 hours. So daily samples needn't be on
 the dot, but a missed day starts the count again. To choose those two limits, write
 `stable 48h within 0.002 gap 12h`, or either part alone.
+
+## The other scale
+
+If the recipe is in one scale and the tank's controller in the other, add `--scale`:
+
+    $ ferment explain '64F until SG<1.020; +1/12h to 70' --scale C
+    1. Hold 17.8C until SG is below 1.020.
+    2. Raise 17.8C to 21.1C, by 0.56C every 12h. This takes 72h.
+
+A converted temperature is rounded to the nearest tenth, with a half going away from zero, and a
+ramp's move to the nearest hundredth. The tag is still followed in its own numbers, so set the
+controller to what `follow` says, and don't add up the moves. If the tag is already in that scale,
+nothing is rounded. A refusal is always in the tag's own numbers.
+
+The remaining line is converted too, **unless that would change the schedule.** The next shift
+follows its numbers, and rounded ones can make another ramp: `65F +1/12h to 66` takes 12 hours, but
+`18.3C +0.56/12h to 18.9` takes 24. So if the converted line would ever be at another step, or call
+for another temperature than `--scale` shows now, it's left in the tag's scale, with a note on
+standard error. The next shift then follows it with `--scale` too. Expect that while a Fahrenheit
+ramp has more than one move left. It also happens if a number would be beyond 999.
 
 ## A floating sensor
 
@@ -121,6 +142,10 @@ condition or are called stable.
 - From a handover on, the remaining schedule calls for the same temperatures as the original, in the
   same scale, and the steps after the current one begin at the same minutes. This holds as long as
   no row is added with a time before the handover.
+- If `--scale` converts the remaining schedule, its steps still begin at those minutes, and it calls
+  for exactly the original's temperatures, converted and rounded.
+- A converted temperature or move is rounded as described above, so a temperature is within 0.05 of
+  its exact conversion. In the tag's own scale, both are left as they are.
 - The remaining schedule of one that isn't finished has the same window and the same smoothed SGs as
   the original.
 - The readings of a log that's accepted are in order of time, and none is before its first time.
@@ -136,6 +161,8 @@ same time zone. If it didn't, the program would crash and print no line.
 - That the commands pass on the right line, log and time, and all that `explain` and `follow` say in
   words, including their count of how long readings have been steady and the smoothed SG that
   `follow` shows.
+- That `--scale` converts every temperature that's printed and changes nothing else, such as the
+  step or when it began, and that the remaining line is converted whenever it can be.
 - That a long log is followed quickly. Each step with a condition may scan the log once, so a line
   with thousands of them takes seconds on a year of readings.
 
@@ -143,3 +170,6 @@ One test compares the path from tag and log to remaining line with a minute-by-m
 hands the tank over every minute, with and without smoothing, in UTC and across four changes of the
 clocks. A script runs a year of readings, one a minute, with periods of up to 300 days and windows
 from a minute to 10,000 years. Each run takes under a second.
+
+Another model checks `--scale` on drawn ramps, with a handover at every minute. The script also
+converts a line of 7,800 very long ramps, which takes under two seconds.
