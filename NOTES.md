@@ -74,10 +74,9 @@
 - Case doesn't matter in a line. A `°`, a last `;` and `hold until` for `until` are allowed.
 - With `--scale`, the words go by the tag's own numbers. So a drop or a ramp is still called one
   when rounding makes both of its ends the same.
-- The remaining line is converted only if, at every minute, it would be at the same step as the
-  original and call for the very temperature that `--scale` shows for the original. Its numbers also
-  have to be in a line's range. Otherwise all of it stays in the tag's scale, a note on standard
-  error says so, and the exit code is 0.
+- If one step of the remaining line can't be converted, none is, and the exit code is still 0. The
+  rest of `follow`'s answer is converted all the same.
+- `--scale` takes its letter in either case, and may come before the command.
 - Numbers that are read are never rounded. Gravity is 0.800 to 1.500 with up to six decimals, which
   keeps out 1020 and degrees Plato, and `within` is at most 0.100. Temperatures are -999 to 999 with
   up to two decimals. Years are 1970 to 9998, and a length of time is whole minutes, up to 10,000

@@ -73,8 +73,8 @@ The remaining line is converted too, **unless that would change the schedule.** 
 follows its numbers, and rounded ones can make another ramp: `65F +1/12h to 66` takes 12 hours, but
 `18.3C +0.56/12h to 18.9` takes 24. So if the converted line would ever be at another step, or call
 for another temperature than `--scale` shows now, it's left in the tag's scale, with a note on
-standard error. The next shift then follows it with `--scale` too. Expect that while a Fahrenheit
-ramp has more than one move left. It also happens if a number would be beyond 999.
+standard error. The next shift then follows it with `--scale` too. Expect that with most Fahrenheit
+ramps, until their last move. It also happens if a number would be beyond 999.
 
 ## A floating sensor
 
