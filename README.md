@@ -122,36 +122,51 @@ can't be read, 3 if the answer was lost, and 101 for a crash or for help that co
 The proofs start from a line and a log that have been read, and stop before the answer is put into
 words. They're about runs that give an answer, and don't rule out a crash.
 
-**Proved,** for every schedule and log. In a smoothed line, it's the smoothed SGs that meet a
-condition or are called stable.
+**Proved,** for every schedule and log.
+
+Following a tank:
+- The readings of a log that's accepted are in order of time, and none is before its first time.
 - A schedule starts at its `from`, or else at the log's first time, and is followed unless that time
   is missing or still to come. Every reading up to the time asked about counts, and no later one.
 - Steps begin in order. Neither time nor rows added to the end of the log undo a step, or change
-  when it began. A row that's changed, or put between others, can.
+  when it began.
 - A step ends at the first minute when its time is served and a reading meets its condition, if it
   has one.
-- A reading is called stable exactly when it fits the definition above.
-- The smoothed SGs are exactly those defined above, and a row that's added to the end of the log
-  never changes an earlier one.
-- In a smoothed line, `SG<` or `SG<=` ends a step only when more than half of a window of three or
-  more readings meet it.
+- A reading is called stable exactly when it fits the definition under [The line](#the-line).
 - A hold calls for its own temperature, and a finished schedule for the one that its last step ended
-  at. No temperature is called for that's colder or warmer than all of the schedule's.
+  at. The tank is never sent below the schedule's lowest temperature, or above its highest.
 - A ramp has made every move that's due and no other, and never passes its target. It ends with the
   move that reaches the target.
-- From a handover on, the remaining schedule calls for the same temperatures as the original, in the
-  same scale, and the steps after the current one begin at the same minutes. This holds as long as
-  no row is added with a time before the handover.
-- If `--scale` converts the remaining schedule, its steps still begin at those minutes, and it calls
-  for exactly the original's temperatures, converted and rounded.
-- A converted temperature or move is rounded as described above, so a temperature is within 0.05 of
-  its exact conversion. In the tag's own scale, both are left as they are.
-- The remaining schedule of one that isn't finished has the same window and the same smoothed SGs as
-  the original.
-- The readings of a log that's accepted are in order of time, and none is before its first time.
 
-**Checked on every run:** the remaining line reads back as exactly the remaining schedule, in the
-same time zone. If it didn't, the program would crash and print no line.
+Smoothing:
+- Conditions judge the smoothed SGs, which are exactly as defined under
+  [A floating sensor](#a-floating-sensor). A row that's added to the end of the log never changes an
+  earlier one.
+- `SG<` or `SG<=` ends a step only when a window has three or more readings, and more than half of
+  them meet the condition.
+
+Handing over:
+- From the handover on, the remaining schedule calls for the same temperatures as the original, and
+  its later steps begin at the same minutes. This holds as long as new rows go at the end of the
+  log, and none has a time before the handover.
+- Unless the schedule had finished, the next shift has the same window and the same smoothed SGs.
+
+The other scale:
+- A converted temperature is rounded to the nearest tenth, so it's within 0.05 of its exact
+  conversion, and a move is rounded to the nearest hundredth. In the tag's own scale, neither is
+  rounded.
+
+**Changing an old row is outside these rules.** If a row is corrected, taken out or put between
+others, the tank can go back a step, and a line that's been handed over can disagree with the
+original. So hand over again from the older line.
+
+**Checked on every run** that gives a remaining line:
+- The line reads back as exactly the remaining schedule, in the same time zone. If it didn't, the
+  program would crash and print no line.
+- Before `--scale` converts the line, each rounded ramp is compared with the tag's, move by move. If
+  one differs, the line stays in the tag's scale. It's proved that this check is enough: a converted
+  schedule begins its steps at the same minutes, and calls for the original's temperatures,
+  converted and rounded.
 
 **Only tested:**
 - That a line, a log or a local time is read as what it means. That includes finding the log's first
