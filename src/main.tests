@@ -162,6 +162,17 @@ test "a low drop in Fahrenheit has to say to or by" with scenarios {
   })
 }
 
+test "a later step can't begin with a + temperature" with scenarios {
+  expected = """
+    a + here doesn't mean warmer. Write the temperature that the tank should be at, without the +
+      64F until SG<1.020; +4F hold 2d
+                          ^
+    """
+  with_tool(() => {
+    expect run_command("explain '64F until SG<1.020; +4F hold 2d'") == refuses(expected)
+  })
+}
+
 test "points at a mistake that comes after a tab or a line break" with scenarios {
   space = each("\t", "\n", "\r")
   message = "expected a time in whole minutes, such as 48h or 2d4h30m"
