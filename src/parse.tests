@@ -160,6 +160,32 @@ test "a drop only goes below 28F if it says to or by" (drawn: Hundredths) {
   }
 }
 
+test "a later step that begins with + warms the tank by that much, or is refused" (
+  amount: Increment,
+) {
+  letter = each("F", "C")
+  before = each(
+    "64{letter};",
+    "smooth 6h; +64{letter} until SG<1.020; ",
+    "-1{letter}; +1/1h to +70; drop to +64;\n\t",
+  )
+  unit = each("", letter, " °{letter}")
+  work = each("", " hold 2d", " until SG<1.020", " -1/12h to 0", "/12h to 999", " / 1d to 999")
+  steps = steps_of("{before}+{amount}{unit}{work}") catch e {
+    expect e.offset == before.size and not work.ends_with("999")
+    if unit != "" {
+      expect e.message.contains("without the +")
+      expect steps_of("{before}{amount}{unit}{work}").last()?.temperature == amount
+    }
+
+    return
+  }
+
+  step = steps[steps.size - 1]
+  expect step.temperature == 64 and step.final_temperature() > 64
+  expect step.work is :ramp(ramp) and ramp.increment == amount
+}
+
 test "a damaged line is read or refused, and never crashes" (at: u8, cut: u8, patch: Text) {
   line = "18C until SG<1.020; +1/12h to 21 next in 1h; hold stable 48h within 0 gap 1d; drop 2"
   kept = Int(at) % line.size
