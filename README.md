@@ -35,6 +35,7 @@ The next shift follows that line, and goes on adding to the same log.
 
 Steps are separated by `;`. A step is a temperature, a hold or a ramp, or a temperature and then a
 hold or a ramp. The first step needs a temperature, and the last temperature stays at the end.
+A later step can't begin with a `+` temperature: for four degrees above 64F, write `68F`, not `+4F`.
 
 | Write | For |
 |-|-|

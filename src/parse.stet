@@ -90,9 +90,15 @@ fn Parser.setting(edit self, previous: Temperature?) -> Temperature? {
   start = @next_offset()
   if @is_at_ramp() or not numerals.has(try @scanner.peek_byte()) { return none }
 
+  has_plus = @scanner.rest.starts_with("+")
   temperature = @temperature()
   if not @unit() {
     fail @scanner.error_at(start, "this temperature needs C or F after it")
+  }
+
+  if has_plus and previous is not none {
+    advice = "Write the temperature that the tank should be at, without the +"
+    fail @scanner.error_at(start, "a + here doesn't mean warmer. {advice}")
   }
 
   temperature
