@@ -372,6 +372,17 @@ test "a smoothed line judges smoothed SGs, and hands its smoothing over" with sc
   })
 }
 
+test "a sensor's time in sanitizer doesn't end the new batch's first step" with scenarios {
+  line = "'from 2027-01-03 12:00; smooth 6h; 18C until SG<1.020; drop 2'"
+  rows = ["11:15,1.000", "11:30,1.000", "11:45,1.000", "12:00,1.052", "12:15,1.052"]
+  log = "time,sg\n" + rows.map(row => "2027-01-03 {row}\n").join("")
+  at = each("2027-01-03 12:00", "2027-01-03 12:20")
+  with_tool(() => {
+    expect run_command("remaining {line} - --at '{at}'", input: log)
+      == prints("from {at}; smooth 6h; 18C until SG<1.020; drop to 2")
+  })
+}
+
 test "explains a smoothed line" with scenarios {
   expected = """
     From 2027-01-01 08:00:
