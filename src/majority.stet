@@ -1,4 +1,4 @@
-// Proves that a few false lows can't end a step of a smoothed line.
+// Proves that a few false lows can't end a step of a smoothed line, and nor can a high reading.
 import ./readings { Reading, TankLog, in_order }
 import ./schedule { Condition, Schedule }
 import ./smoothing { comes_from_window, last_window, median, medians }
@@ -6,8 +6,8 @@ import ./tank { Tank }
 import ./times { Minute }
 import ./units { Gravity, Period }
 
-// When a step that waits for `SG<` or `SG<=` has ended, some reading in that minute has a window of
-// three or more, and more than half of them meet the condition.
+// When a step that waits for `SG<` or `SG<=` has ended, some reading in that minute meets the
+// condition itself. It has a window of three or more, and more than half of them meet it too.
 pub proof fn low_gravity_takes_a_majority(
   plan: Schedule,
   length: Period,
@@ -22,6 +22,7 @@ pub proof fn low_gravity_takes_a_majority(
   claim if Tank.at(now, plan, log) returns state and step < state.so_far.current() {
     any row in 0..log.readings.size {
       log.readings[row].time == state.so_far.began[step + 1]
+        and is_met(condition, log.readings[row].gravity)
         and has_majority(log.readings[..row + 1], length, condition)
     }
   }
