@@ -23,8 +23,8 @@
 7. A last reading that may have been cut short of its third decimal never ends a step.
 8. The next shift, following the remaining line, allows just the gaps that the original line
    allowed.
-9. In a smoothed line, `SG<` or `SG<=` ends a step only when more than half of a window of three or
-   more readings meet it.
+9. In a smoothed line, `SG<` or `SG<=` ends a step only at a reading that itself meets it, and only
+   when more than half of that reading's window of three or more meet it.
 10. A row added to the end of the log never changes an earlier reading's smoothed SG.
 11. The next shift, following the remaining line, smooths just as the original did.
 12. `--scale` never changes which step `follow` reports, or when a step began.
@@ -37,7 +37,7 @@
 - `hold stable 48h` lasts at least 48 hours, even if SG was already stable when it began.
   `until stable 48h` is the form that can end at once.
 - Without `smooth`, one reading is enough to meet `SG<`, so a wrong low reading ends the step until
-  it's taken out of the log. One reading, or its smoothed SG, can end several steps.
+  it's taken out of the log. One reading can end several steps.
 - `smooth 6h;` may come once, on either side of any `from`, and its length is at least a minute. One
   among the steps is refused, with the advice that it goes before the first, even if it's a second.
 - Readings from before the line's `from` count toward a window. So does each row with an `sg`, even

@@ -85,9 +85,10 @@ A sensor's readings wobble, and a bubble now and then gives a wild one. So begin
     smooth 6h; 18C until SG<1.020; +1/12h to 21; hold stable 48h; drop 2
 
 A reading's *window* is itself and the readings above it that were taken at most 6 hours before it.
-Its *smoothed SG* is their median, or the higher of the middle two, and every condition judges that
-in place of the reading. With fewer than three readings in its window it has none, so it can't end
-a step or count toward `stable`. `follow` shows both the last reading and its smoothed SG.
+Its *smoothed SG* is their median, or the higher of the middle two, and `stable` judges that in
+place of the reading. `SG<` or `SG<=` ends a step only at a reading whose smoothed SG and own SG
+both meet it. With fewer than three readings in its window a reading has no smoothed SG, so it can't
+end a step or count toward `stable`. `follow` shows both the last reading and its smoothed SG.
 
 Smoothing delays a step by about half the window. Daily samples never fill a 6h window, so a step
 that waits for them would never end. Leave `smooth` off a tank that's sampled by hand.
@@ -140,11 +141,11 @@ Following a tank:
   move that reaches the target.
 
 Smoothing:
-- Conditions judge the smoothed SGs, which are exactly as defined under
+- The smoothed SGs, and how conditions judge them, are exactly as defined under
   [A floating sensor](#a-floating-sensor). A row that's added to the end of the log never changes an
   earlier one.
-- `SG<` or `SG<=` ends a step only when a window has three or more readings, and more than half of
-  them meet the condition.
+- `SG<` or `SG<=` ends a step only at a reading that itself meets the condition. Its window has
+  three or more readings, and more than half of them meet it too.
 
 Handing over:
 - From the handover on, the remaining schedule calls for the same temperatures as the original, and

@@ -344,7 +344,19 @@ test "a smoothed line judges smoothed SGs, and hands its smoothing over" with sc
       "smooth 2h; 18C until SG<1.020; 20C hold 1d; drop 2",
       ["07:59,1.019", "09:00,1.019", "10:00,1.018", "11:00,1.021"],
       "2027-01-01 12:00",
+      "smooth 2h; 18C until SG<1.020; 20C hold 24h; drop to 2",
+    ),
+    (
+      "smooth 2h; 18C until SG<1.020; 20C hold 1d; drop 2",
+      ["07:59,1.019", "09:00,1.019", "10:00,1.018", "11:00,1.019"],
+      "2027-01-01 12:00",
       "smooth 2h; 20C hold 23h; drop to 2",
+    ),
+    (
+      "smooth 6h; 18C until SG<=1.020; 20C hold 1d; drop 2",
+      ["08:00,1.020", "09:00,1.019", "10:00,1.021", "11:00,1.020", "12:00,1.019"],
+      "2027-01-01 12:30",
+      "smooth 6h; 20C hold 22h30m; drop to 2",
     ),
     (
       "from 2027-01-01 09:10; smooth 6h; 18C until SG<1.020; 20C hold 1d; drop 2",

@@ -2,6 +2,7 @@
 import ./readings { Reading, TankLog, in_order }
 import ./schedule { Condition, Schedule }
 import ./smoothing { comes_from_window, last_window, median, medians }
+import ./tally { count_below }
 import ./tank { Tank }
 import ./times { Minute }
 import ./units { Gravity, Period }
@@ -29,9 +30,10 @@ pub proof fn low_gravity_takes_a_majority(
 
   spec smoothed = medians(log.readings, length)
   prove every at in 0..smoothed.size {
-    if is_met(condition, smoothed[at].gravity) {
+    if is_met(condition, smoothed[at].gravity) and is_met(condition, smoothed[at].own_gravity) {
       any row in 0..log.readings.size {
         log.readings[row].time == smoothed[at].time
+          and is_met(condition, log.readings[row].gravity)
           and has_majority(log.readings[..row + 1], length, condition)
       }
     }
@@ -69,5 +71,11 @@ proof fn median_has_majority(rows: [Reading], length: Int, condition: Condition)
   spec window = last_window(rows, length)
   claim if window.size >= 3 and is_met(condition, median(window)) {
     has_majority(rows, length, condition)
+  }
+
+  // Over half of the window is no higher than its median, and all of those meet the condition.
+  if window.size >= 3 and is_met(condition, median(window)) {
+    prove count_below(window, median(window).units + 1)
+      <= window.count(gravity => is_met(condition, gravity))
   }
 }

@@ -70,8 +70,10 @@ fn first_to_meet(condition: Condition, log: [Reading], earliest: Int) -> Size? {
   proved require in_order(log)
 
   match condition {
-    :below(limit) => log.find_where(each => each.time >= earliest and each.gravity < limit)
-    :at_most(limit) => log.find_where(each => each.time >= earliest and each.gravity <= limit)
+    :below(limit) =>
+      log.find_where(each => each.time >= earliest and max(each.gravity, each.own_gravity) < limit)
+    :at_most(limit) =>
+      log.find_where(each => each.time >= earliest and max(each.gravity, each.own_gravity) <= limit)
     :stable(rule) => stability.find_stable(log, rule, earliest)
   }
 }
@@ -123,8 +125,8 @@ pub spec fn may_end(step: Step, began: Int, log: [Reading], time: Int) -> Bool {
 
 pub spec fn meets(condition: Condition, log: [Reading], at: Int) -> Bool {
   0 <= at < log.size and match condition {
-    :below(limit) => log[at].gravity < limit
-    :at_most(limit) => log[at].gravity <= limit
+    :below(limit) => log[at].gravity < limit and log[at].own_gravity < limit
+    :at_most(limit) => log[at].gravity <= limit and log[at].own_gravity <= limit
     :stable(rule) => stability.is_stable(log, at, rule)
   }
 }

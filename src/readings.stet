@@ -4,7 +4,12 @@ import zone { Zone }
 import ./times { Minute }
 import ./units { Gravity }
 
-pub data Reading { time: Minute, gravity: Gravity }
+// `own_gravity` is the SG that was logged. So is `gravity`, until smoothing replaces it.
+pub data Reading { time: Minute, gravity: Gravity, own_gravity: Gravity }
+
+pub fn Reading.new(time: Minute, gravity: Gravity) -> Reading {
+  Reading { time, gravity, own_gravity: gravity }
+}
 
 // `first_time` is that of the first row, even if that row has no gravity.
 pub data TankLog { first_time: Minute?, readings: List<Reading> }
@@ -68,9 +73,7 @@ fn read_rows(text: Str, local: Zone) -> TankLog {
 
     // A row may note only a temperature or a remark. That is no measurement of gravity.
     cell = rows.row[gravity_column].trim()
-    if not cell.is_empty() {
-      readings.push(Reading { time, gravity: read_gravity(cell, rows.line) })
-    }
+    if not cell.is_empty() { readings.push(Reading(time, read_gravity(cell, rows.line))) }
   }
 
   // The reader is still on the last row, which a logger may be partway through writing.

@@ -6,14 +6,12 @@ test "columns are found by name, and a row may have no gravity" {
       + "19, 1.05 , 1970-01-01 02:00:10 \r\n19,1.0495,1970-01-01 02:00:40\r\n"
   )
   expect log.first_time == 60
-  expect log.readings
-    == [Reading { time: 120, gravity: 1.050 }, Reading { time: 120, gravity: 1.0495 }]
+  expect log.readings == [Reading(120, 1.050), Reading(120, 1.0495)]
 }
 
 test "columns that aren't read may share a name" {
   heading = each("time,sg,note,note", "time,sg,Temp,temp", "time,sg, , ")
-  expect read_utc("{heading}\n1970-01-01 01:00,1.050,a,b\n").readings
-    == [Reading { time: 60, gravity: 1.050 }]
+  expect read_utc("{heading}\n1970-01-01 01:00,1.050,a,b\n").readings == [Reading(60, 1.050)]
 }
 
 // A column of a sheet, and the column that the program should take it for.
@@ -44,7 +42,7 @@ test "a log needs one time and one sg, wherever they are and whatever is beside 
 
   if others.all(column => column.role == "other") {
     expect read_utc("{heading}\n{row}\n")
-      == TankLog { first_time: 60, readings: [Reading { time: 60, gravity: 1.050 }] }
+      == TankLog { first_time: 60, readings: [Reading(60, 1.050)] }
     expect read_utc("{heading}\n{row},\n") fails BadLog { line: 2, .. }
   } else {
     expect read_utc("{heading}\n{row}\n") fails BadLog { line: 1, .. }

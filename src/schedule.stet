@@ -3,7 +3,7 @@ import ./times { Minute }
 import ./units { Gravity, Increment, Period, Scale, Span, Temperature, Tolerance }
 
 // With no `start`, a schedule begins at the log's first row. With `smoothing`, which is a window's
-// length, its conditions judge smoothed SGs in place of the readings.
+// length, its conditions judge smoothed SGs, and `SG<` and `SG<=` judge the reading as well.
 pub data Schedule { start: Minute?, smoothing: Period?, scale: Scale, steps: Steps }
 
 pub type Steps = List<Step> where it.size > 0

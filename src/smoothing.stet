@@ -7,7 +7,7 @@ import ./units { Gravity, Period }
 // A reading has no smoothed SG unless its window has this many.
 pub const fewest_readings = 3
 
-// Returns each smoothed SG, at the time of its own reading.
+// Returns each reading that has a smoothed SG, with that as its `gravity`.
 pub fn smooth(log: [Reading], length: Period) -> List<Reading> {
   proved require in_order(log)
   claim result == medians(log, length)
@@ -34,7 +34,7 @@ pub fn smooth(log: [Reading], length: Period) -> List<Reading> {
     if size >= fewest_readings {
       gravity = window.at_rank(size / 2)
       proof only_median(last_window(log[..last + 1], length), gravity)
-      smoothed.push(Reading { time: reading.time, gravity })
+      smoothed.push(Reading { time: reading.time, gravity, own_gravity: reading.gravity })
     }
   }
 
@@ -63,7 +63,7 @@ pub spec fn medians(log: [Reading], length: Int) -> [Reading] {
   window = last_window(log, length)
   earlier = medians(log[..log.size - 1], length)
   if window.size < 3 { return earlier }
-  earlier + [Reading { time: last.time, gravity: median(window) }]
+  earlier + [Reading { time: last.time, gravity: median(window), own_gravity: last.gravity }]
 }
 
 pub spec fn last_window(log: [Reading], length: Int) -> [Gravity] {
@@ -123,7 +123,10 @@ pub proof fn comes_from_window(log: [Reading], length: Int, at: Int) {
   spec smoothed = medians(log, length)[at]
   claim any row in 0..log.size {
     window = last_window(log[..row + 1], length)
-    log[row].time == smoothed.time and window.size >= 3 and smoothed.gravity == median(window)
+    log[row].time == smoothed.time
+      and log[row].gravity == smoothed.own_gravity
+      and window.size >= 3
+      and smoothed.gravity == median(window)
   }
 
   if at < medians(log[..log.size - 1], length).size {

@@ -2,7 +2,7 @@ import ./units { Density, Gravity }
 
 // Each pair is a time in minutes and a gravity. The window is an hour.
 fn hourly(rows: [(Int, Gravity)]) -> List<(Int, Gravity)> {
-  log = rows.map(((time, gravity)) => Reading { time, gravity })
+  log = rows.map(((time, gravity)) => Reading(time, gravity))
   smooth(log, 60).map(reading => (reading.time, reading.gravity))
 }
 
@@ -51,10 +51,10 @@ test "matches sorting each window, however much of the log has been written" (
       :wild(anything) => anything
     }
 
-    log.push(Reading { time, gravity })
+    log.push(Reading(time, gravity))
     window = log.filter(row => row.time >= time - length).map(row => row.gravity).sorted()
     if window.size >= 3 {
-      expected.push(Reading { time, gravity: window[window.size / 2] })
+      expected.push(Reading { time, gravity: window[window.size / 2], own_gravity: gravity })
     }
 
     expect smooth(log, length) == expected

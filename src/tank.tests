@@ -67,7 +67,8 @@ fn tag_for(orders: [Order]) -> Text {
   tag
 }
 
-data Sample { minute: Int, points: Int }
+// In a smoothed line, `points` is the smoothed SG, and only `logged` is what the row says.
+data Sample { minute: Int, points: Int, logged: Int }
 
 data Brewer { degrees: Int = 3, began: List<Int> = [0, 0], seen: List<Sample> = [] }
 
@@ -83,9 +84,9 @@ fn Brewer.watch(edit self, orders: [Order], minute: Int) {
     is_done = match order {
       :set(_) => true
       :hold(minutes) => elapsed == minutes
-      :below(points) => fresh.any(at => @seen[at].points < points)
-      :hold_then_at_most(minutes, points) =>
-        elapsed >= minutes and fresh.any(at => @seen[at].points <= points)
+      :below(points) => fresh.any(at => @seen[at].points < points and @seen[at].logged < points)
+      :hold_then_at_most(minutes, points) => elapsed >= minutes
+        and fresh.any(at => @seen[at].points <= points and @seen[at].logged <= points)
       :hold_stable(minutes, gap) =>
         elapsed >= minutes and fresh.any(at => looks_stable(@seen[..at + 1], minutes, gap))
       :until_stable(minutes, gap) => fresh.any(at => looks_stable(@seen[..at + 1], minutes, gap))
@@ -115,7 +116,7 @@ fn medians(samples: [Sample], window: Int) -> List<Sample> {
     recent = samples[..at + 1].filter(other => other.minute >= sample.minute - window)
     if recent.size < 3 { continue }
     highest_first = recent.map(other => other.points).sorted().reversed()
-    found.push(Sample { minute: sample.minute, points: highest_first[(recent.size - 1) / 2] })
+    found.push(Sample { ..sample, points: highest_first[(recent.size - 1) / 2] })
   }
 
   found
@@ -141,7 +142,7 @@ test "matches the model, with the first tag and with a new one every minute" (
   var samples = List<Sample>(), csv = "time,sg\n{opened},\n", taken = 0
   for row in rows {
     taken += row.wait
-    samples.push(Sample { minute: taken, points: row.points })
+    samples.push(Sample { minute: taken, points: row.points, logged: row.points })
     csv.add("{cellar.clock(taken - lead)},1.01{row.points}\n")
   }
 
