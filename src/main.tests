@@ -615,6 +615,23 @@ test "a short reading counts if a line break, a row or a cell comes after it" wi
   })
 }
 
+test "a decimal comma isn't read as 1.000" with scenarios {
+  log = """
+    time,sg,note
+    2027-01-01 08:00,1.050,pitched
+    2027-01-02 08:00,1,045
+    2027-01-03 08:00,1.038,
+    """
+  at = each("2027-01-03 09:00", "2027-01-01 09:00")
+  with_tool(() => {
+    expect run_command("remaining '18C until SG<1.020; drop 2' - --at '{at}'", input: log)
+      == refuses(
+        "line 3 of the log: this gravity has no decimals, so it may be unfinished or have a "
+          + "decimal comma. Write it like 1.045 or 1.000"
+      )
+  })
+}
+
 test "a refusal shows the cellar's clock too" with scenarios {
   command = "{berlin} remaining 18C tank.csv --at '2027-01-01 07:59'"
   with_tool(() => {
