@@ -141,6 +141,37 @@ test "wherever a logger has got to, no reading is wrong in its first three decim
   }
 }
 
+test "a gravity with a decimal comma is refused, even if its row has the right count of cells" (
+  above: Gravities,
+  gravity: Gravity,
+) {
+  written = units.density_text(gravity).replace(".", ",")
+  rows = above.map(earlier => "1970-01-01 01:00,{units.density_text(earlier)},\n")
+  below = each("", "\n", "\r\n1970-01-01 02:00,1.050,\n")
+  _ = read_utc("time,sg,note\n{rows.join("")}1970-01-01 01:00,{written}{below}") catch e {
+    expect e.line == above.size + 2
+    return
+  }
+
+  panic("the log was accepted")
+}
+
+test "a gravity of 1 needs a decimal, however it's written and wherever it is" {
+  whole = ["1", "1.", "01", "+1", " 1 ", `"1."`, "1e0", "1.E+00", "0.1e1", ".01E2"]
+  others = ["1.0", "1.00", "1.000", "+1.0", `" 1.0 "`, "1.0e0", "10e-1", "0.10E1"]
+  cell = each(whole[..] + others[..])
+  layout = each(Layout.all)
+  below = each("", "{layout.row("1.050")}\n")
+  text = "{layout.heading}\n{layout.row(cell)}\n{below}"
+
+  if whole.has(cell) {
+    expect read_utc(text) fails BadLog { line: 2, .. }
+    expect read_utc(text.trim_suffix("\n")) fails BadLog { line: 2, .. }
+  } else {
+    expect read_utc(text).readings[0] == Reading(60, 1.000)
+  }
+}
+
 test "a missing line break only matters straight after a gravity of under three decimals" {
   short = ["1", "1.", "1.0", "1.05", "0.9", ".99", "+1.05", " 1.05 ", `"1.05"`, "1.05e0", "105E-2"]
   others = ["", " ", "1.000", "1.050", ".998", "1.0521", " 1.052 ", `"1.052"`, "9.98E-01"]
