@@ -56,7 +56,9 @@
 - A log is refused if a time goes backward, has no time of day, or was skipped by the clocks. So
   is one with two `time` or `sg` columns, or a row with more or fewer cells than the heading.
 - A last reading that may be unfinished is refused whatever time is asked about, and even if it has
-  quotes or spaces around it. With an exponent, its decimals are those of the number written out.
+  quotes or spaces around it.
+- A gravity with an exponent has the decimals of the number written out. So `1e0` has none, and
+  `105E-2` has two.
 - A time that the clocks show twice means the first, unless that is before the row above. The
   program writes such a time with its offset.
 - Where a zone's offset isn't whole minutes, or is a day or more, the program writes times in UTC,

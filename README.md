@@ -100,6 +100,9 @@ columns are ignored, and `sg` may be blank. See [examples/tank.csv](examples/tan
 the computer's time zone, or the one that `TZ` names, unless they end in `Z` or an offset like
 `+01:00`.
 
+A log is refused if a gravity has no decimals, such as `1` or `1.`, since that's what a decimal
+comma leaves of `1,045`. So a spreadsheet must write 1.000 with its decimals.
+
 A logger may be halfway through a row, so a log is refused if it has no line break at its end and
 its very last cell is a gravity with fewer than three decimals, such as `1.0` or `1.05`. Try again
 when the row is finished, or add a line break to make the reading count. A cut after the third

@@ -88,14 +88,16 @@ fn read_rows(text: Str, local: Zone) -> TankLog {
   TankLog { first_time, readings }
 }
 
-// Returns whether a cell is a gravity with fewer than three decimals. 9.98e-1 has three.
 fn is_short_gravity(cell: Str) -> Bool {
-  if units.read_gravity(cell) is none { return false }
+  units.read_gravity(cell) is not none and count_decimals(cell) < 3
+}
 
-  lowered = cell.lower_ascii()
+// Counts those of the number written out, so 9.98e-1 has three.
+fn count_decimals(gravity: Str) -> Int {
+  lowered = gravity.lower_ascii()
   (digits, exponent) = lowered.cut('e')
   fraction = digits.cut('.').1 else ""
-  fraction.size < 3 + (exponent?.to_int() else 0)
+  fraction.size - (exponent?.to_int() else 0)
 }
 
 fn find_column(names: [Text], wanted: Str, line: Int) -> Size {
@@ -118,8 +120,16 @@ fn read_time(cell: Str, local: Zone, previous: Minute, line: Int) -> Minute {
 }
 
 fn read_gravity(cell: Str, line: Int) -> Gravity {
-  units.read_gravity(cell) else fail BadLog {
+  gravity = units.read_gravity(cell) else fail BadLog {
     line,
     message: "expected a gravity from 0.800 to 1.500, with at most six decimals",
   }
+
+  // A decimal comma ends the cell, so 1,045 comes here as 1. No other whole number is a gravity.
+  if gravity == 1 and count_decimals(cell) < 1 {
+    complaint = "this gravity has no decimals, so it may be unfinished or have a decimal comma"
+    fail BadLog { line, message: "{complaint}. Write it like 1.045 or 1.000" }
+  }
+
+  gravity
 }

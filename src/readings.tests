@@ -173,7 +173,7 @@ test "a gravity of 1 needs a decimal, however it's written and wherever it is" {
 }
 
 test "a missing line break only matters straight after a gravity of under three decimals" {
-  short = ["1", "1.", "1.0", "1.05", "0.9", ".99", "+1.05", " 1.05 ", `"1.05"`, "1.05e0", "105E-2"]
+  short = ["1.0", "1.05", "0.9", ".99", "+1.05", " 1.05 ", `"1.05"`, "1.05e0", "105E-2"]
   others = ["", " ", "1.000", "1.050", ".998", "1.0521", " 1.052 ", `"1.052"`, "9.98E-01"]
   cell = each(short[..] + others[..])
   layout = each(Layout.all)
