@@ -632,6 +632,37 @@ test "a decimal comma isn't read as 1.000" with scenarios {
   })
 }
 
+test "ditto marks can't hide a row" with scenarios {
+  line = "'18C until SG<1.020; 20C hold 24h; drop 2'"
+  log = """
+    time,note,sg
+    2027-01-01 08:00,ok,1.050
+    2027-01-02 08:00,",1.030
+    2027-01-03 08:00,",1.015
+    """
+  with_tool(() => {
+    expect run_command("remaining {line} - --at '2027-01-03 09:00'", input: log) == refuses(
+      "line 3 of the log: a quote opens here, and hides what looks like another row. "
+        + "If it's a ditto mark, write out what it stands for"
+    )
+  })
+}
+
+test "a note may mention a time, or be just a time on one line" with scenarios {
+  line = "'18C until SG<1.005; 20C hold 24h; drop 2'"
+  log = """
+    time,sg,note
+    2027-01-01 08:00,1.05,"pitched,
+    dry hop due 2027-01-05 08:00"
+    2027-01-05 08:00,1.012,"2027-01-05 09:00"
+    2027-01-09 08:00,1.0,
+    """
+  with_tool(() => {
+    expect run_command("remaining {line} - --at '2027-01-09 09:00'", input: log)
+      == prints("from 2027-01-09 09:00; 20C hold 23h; drop to 2")
+  })
+}
+
 test "a refusal shows the cellar's clock too" with scenarios {
   command = "{berlin} remaining 18C tank.csv --at '2027-01-01 07:59'"
   with_tool(() => {
