@@ -107,6 +107,52 @@ test "a mistake's line is counted through whatever comes before it" (fillers: Li
   panic("the log was accepted")
 }
 
+table Note | text: Str {
+  blank    | ""
+  ditto    | `"`
+  quoted   | `"tasted, 1970-01-01 01:00"`
+  long     | "\"raised,\ndry hop due 1970-01-05 08:00\n1970-01-06, 08:00\""
+}
+
+// The first note is the heading's.
+test "no row is lost to the notes beside it, whatever the order of the columns" (notes: [Note; 4]) {
+  layout = each("T,G,N", "T,N,G", "G,T,N", "G,N,T", "N,T,G", "N,G,T")
+  time = each("1970-01-01 01:00", " 1970-01-01t01:00:30z\t", "1970-W01-4T02:00+01:00")
+  line_break = each("\n", "\r\n")
+  var text = ""
+  for at, note in notes {
+    cells = layout.split(',').map(column => match column {
+      "T" => if at == 0 { "time" } else { time }
+      "G" => if at == 0 { "sg" } else { "1.050" }
+      else => note.text
+    })
+
+    text.add(cells.join(",") + line_break)
+  }
+
+  log = read_utc(text) catch _ {
+    expect notes.has(:ditto)
+    return
+  }
+
+  expect log.readings == List.filled(3, Reading(60, 1.050))
+}
+
+test "a time that stands alone in a cell of several lines is refused where the quote opens" {
+  time = each("2027-01-06 08:00", " 2027-01-06T08:00Z ", "1969-01-06 08:00")
+  note = each("a\n{time},b", "a,{time}\r\nb", "{time}\na", "a\n\n{time}", "a\r{time},b")
+  (earlier, line) = each(("", 3), ("\"two\r\nmore\nlines\"", 5))
+
+  // Ditto marks in different columns also give the row the wrong count of cells.
+  extra = each("", ",")
+  _ = read_utc("time,a,sg,b\n\n2027-01-05 08:00,{earlier},1.050,\"{note}\"{extra}\n") catch e {
+    expect e.line == line and e.message.contains("a quote opens here")
+    return
+  }
+
+  panic("the log was accepted")
+}
+
 // Where a log has its gravity. The other number in a row could pass for one.
 table Layout   | heading: Str   | before: Str             | after: Str {
   gravity_last | "time,sg"      | "1970-01-01 01:00,"     | ""
