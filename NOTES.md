@@ -30,6 +30,7 @@
 12. `--scale` never changes which step `follow` reports, or when a step began.
 13. With `--scale`, the temperature that the tank should be at is shown within 0.05 of its exact
     conversion.
+14. No row of an accepted log is hidden inside a quoted cell.
 
 ## Other rules
 - `drop 2` means *to* 2. The explanation and the remaining line both say "to".
@@ -59,6 +60,9 @@
   quotes or spaces around it.
 - A gravity with an exponent has the decimals of the number written out. So `1e0` has none, and
   `105E-2` has two.
+- In a quoted cell of several lines, a date and time also stands alone if it's next to one of the
+  cell's own quotes, or to a CR with no LF. It counts if it has a form that the `time` column takes,
+  whatever its year. The heading's cells are checked too.
 - A time that the clocks show twice means the first, unless that is before the row above. The
   program writes such a time with its offset.
 - Where a zone's offset isn't whole minutes, or is a day or more, the program writes times in UTC,

@@ -103,6 +103,10 @@ the computer's time zone, or the one that `TZ` names, unless they end in `Z` or 
 A log is refused if a gravity has no decimals, such as `1` or `1.`, since that's what a decimal
 comma leaves of `1,045`. So a spreadsheet must write 1.000 with its decimals.
 
+Don't write `"` as a ditto mark, since CSV takes all that's between two of them for one cell. A
+quoted note may run over several lines, but the log is refused if a date and time stands alone in
+such a note, between commas or line breaks.
+
 A logger may be halfway through a row, so a log is refused if it has no line break at its end and
 its very last cell is a gravity with fewer than three decimals, such as `1.0` or `1.05`. Try again
 when the row is finished, or add a line break to make the reading count. A cut after the third

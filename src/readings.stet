@@ -4,6 +4,9 @@ import zone { Zone }
 import ./times { Minute }
 import ./units { Gravity }
 
+const line_breaks = ascii_set("\r\n")
+const cell_ends = ascii_set(",\r\n")
+
 // `own_gravity` is the SG that was logged. So is `gravity`, until smoothing replaces it.
 pub data Reading { time: Minute, gravity: Gravity, own_gravity: Gravity }
 
@@ -51,12 +54,17 @@ fn read_rows(text: Str, local: Zone) -> TankLog {
 
   // A named reader would refuse a name that's repeated among the columns that aren't read.
   var rows = csv.reader(text, ',')
-  names: List<Text> = if rows.next() { rows.row.map(name => name.trim().lower_ascii()) } else { [] }
+  names: List<Text> = if next_row(edit rows) {
+    rows.row.map(name => name.trim().lower_ascii())
+  } else {
+    []
+  }
+
   time_column = find_column(names, "time", rows.line)
   gravity_column = find_column(names, "sg", rows.line)
 
   var readings = List<Reading>(), first_time: Minute? = none, previous: Minute = 0
-  while rows.next() {
+  while next_row(edit rows) {
     invariant in_order(readings) and every reading in readings { reading.time <= previous }
     invariant if first_time is some(first) { first <= previous }
 
@@ -86,6 +94,24 @@ fn read_rows(text: Str, local: Zone) -> TankLog {
   }
 
   TankLog { first_time, readings }
+}
+
+// CSV takes all that's between two ditto marks for one cell, even if it has other rows in it.
+fn next_row(edit rows: csv.Reader) -> Bool {
+  if not rows.next() { return false }
+
+  column = rows.row.find_where(cell => hides_row(cell)) else return true
+  complaint = "a quote opens here, and hides what looks like another row"
+  fail BadLog {
+    line: rows.line + rows.row[..column].sum(cell => cell.count("\n")),
+    message: "{complaint}. If it's a ditto mark, write out what it stands for",
+  }
+}
+
+// Only a quoted cell can have a line break.
+fn hides_row(cell: Str) -> Bool {
+  cell.find_in(line_breaks) is not none
+    and cell.split_in(cell_ends).any(part => times.is_date_and_time(part.trim()))
 }
 
 fn is_short_gravity(cell: Str) -> Bool {

@@ -19,15 +19,20 @@ pub fn minute_of(moment: Moment) -> Minute {
 // When the clocks go back, they show a time twice. It means the first, unless that is before
 // `previous`, the time that was written just before it.
 pub fn read(text: Str, local: Zone, previous: Minute = 0) -> Minute {
-  // A date alone would pass for midnight, which could be out by a day.
-  if not text.has(':') { fail BadTime.malformed }
-
-  parsed = zone.parse_iso8601(text.upper_ascii()) else fail BadTime.malformed
+  parsed = parse(text) else fail BadTime.malformed
   match parsed.moment_in(local) {
     :unique(moment) => minute_of(moment)
     :ambiguous(first, second) => minute_of(if minute_of(first) < previous { second } else { first })
     :skipped(_, _) => fail BadTime.skipped
   }
+}
+
+// This includes one that the clocks skipped, or whose year is out of range.
+pub fn is_date_and_time(text: Str) -> Bool { parse(text) is not none }
+
+fn parse(text: Str) -> zone.ParsedTime? {
+  // A date alone would pass for midnight, which could be out by a day.
+  if text.has(':') { zone.parse_iso8601(text.upper_ascii()) } else { none }
 }
 
 // A time that the clocks show twice gets its offset from UTC, so that it reads back the same.
