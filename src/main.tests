@@ -173,6 +173,28 @@ test "a later step can't begin with a + temperature" with scenarios {
   })
 }
 
+test "1M could be a month" with scenarios {
+  expected = """
+    a capital M could mean a month. Write m for minutes, or else days, as in 30d
+      2C hold 1M; 10C
+              ^
+    """
+  with_tool(() => {
+    expect run_command("explain '2C hold 1M; 10C'") == refuses(expected)
+  })
+}
+
+test "a + or an M is allowed where it can only mean one thing" with scenarios {
+  line = "'+18C until SG<1.020; -1C HOLD 1H30M; +1/12h to +2; 4C hold 1m'"
+  expected = """
+    1. Hold 18C until SG is below 1.020.
+    2. Hold -1C for 1h30m.
+    3. Raise -1C to 2C, by 1C every 12h. This takes 36h.
+    4. Hold 4C for 1m.
+    """
+  with_tool(() => { expect run_command("explain {line}") == prints(expected) })
+}
+
 test "points at a mistake that comes after a tab or a line break" with scenarios {
   space = each("\t", "\n", "\r")
   message = "expected a time in whole minutes, such as 48h or 2d4h30m"
