@@ -66,6 +66,7 @@ test "a mistake is refused, with its column" {
     ("18C hold 2d until SG<1.020", 13, "expected ;"),
     ("18C hold 2d and SG<1.020", 17, "expected until"),
     ("18C hold 48", 10, "expected a time"),
+    ("18C hold M", 10, "expected a time"),
     ("18C hold stable 0h", 17, "at least a minute"),
     ("18C hold stable 2d within 2", 27, "a difference in gravity"),
     ("18C until done", 11, "expected a condition"),
@@ -184,6 +185,31 @@ test "a later step that begins with + warms the tank by that much, or is refused
   step = steps[steps.size - 1]
   expect step.temperature == 64 and step.final_temperature() > 64
   expect step.work is :ramp(ramp) and ramp.increment == amount
+}
+
+test "a capital M is only minutes after days or hours, wherever the length is" (count: u16) {
+  (before, after) = each(
+    ("smooth ", "; 9C"),
+    ("9°C HOLD ", ""),
+    ("9C; drop 2 for ", " and until SG<1.020"),
+    ("9C hold stable ", "; 2C"),
+    ("9C until stable ", " within 0.002"),
+    ("9C until stable 2d gap ", ""),
+    ("9C -1/", " to 5"),
+    ("9C -1/12h to 5 next in ", ""),
+  )
+  minutes = Int(count) + 1
+  for number in ["{count}", "0{count}", "{count}.", "{count}.0", "{count}.5", ".5"] {
+    _ = parse("{before}{number}M{after}") catch e {
+      expect e.offset == before.size and e.message.contains("month")
+      continue
+    }
+
+    panic("the line was accepted")
+  }
+
+  (larger, more) = each(("1H", 60), ("1h", 60), ("2D", 2880), ("0d0h", 0))
+  expect parse("{before}{larger}{minutes}M{after}") == parse("{before}{minutes + more}m{after}")
 }
 
 test "a damaged line is read or refused, and never crashes" (at: u8, cut: u8, patch: Text) {
