@@ -77,7 +77,9 @@
 - The remaining line leaves out `gap 36h`, which is the default, and keeps any other gap.
 - The remaining line has any `smooth` straight after its `from`, even if no condition is left. That
   of a finished schedule is just its `from` and its last temperature.
-- Case doesn't matter in a line. A `°`, a last `;` and `hold until` for `until` are allowed.
+- Case doesn't matter in a line, except in a length like `1M`. So `1H30M` is 90 minutes.
+- A `°`, a last `;` and `hold until` for `until` are allowed. So is a `+` before the first step's
+  temperature, or after `to`, `by` or `drop`.
 - With `--scale`, the words go by the tag's own numbers. So a drop or a ramp is still called one
   when rounding makes both of its ends the same.
 - If one step of the remaining line can't be converted, none is, and the exit code is still 0. The

@@ -52,6 +52,9 @@ A later step can't begin with a `+` temperature: for four degrees above 64F, wri
 | `from 2027-01-04 14:37;` | Before the first step: start then, and not at the log's first row |
 | `smooth 6h;` | Before the first step: judge each reading by the median of the last 6 hours |
 
+`m` is always minutes, so write a month in days. A length that's only a number and a capital `M`,
+such as `1M`, is refused.
+
 A reading is *stable* for 48h if the readings up to it go back at least 48 hours, with no more than
 0.001 between the highest and the lowest, and no gap over 36 hours. So daily samples needn't be on
 the dot, but a missed day starts the count again. To choose those two limits, write

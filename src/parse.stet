@@ -14,7 +14,7 @@ const lowest_bare_drop_fahrenheit: Temperature = 28
 
 pub fn parse(line: Str, local: Zone = Zone.new_utc()) -> Schedule {
   lowered = line.lower_ascii()
-  var parser = Parser { scanner: scan.new(lowered) }
+  var parser = Parser { line, scanner: scan.new(lowered) }
   (start, smoothing) = parser.opening(local)
   var steps = List<Step>()
   loop {
@@ -31,8 +31,8 @@ pub fn parse(line: Str, local: Zone = Zone.new_utc()) -> Schedule {
   Schedule { start, smoothing, scale, steps }
 }
 
-// `scale` is the one that the line's first temperature names.
-type Parser { scanner: Scanner, scale: Scale? = none }
+// `scanner` reads `line` in lower case. `scale` is the one that the line's first temperature names.
+type Parser { line: Str, scanner: Scanner, scale: Scale? = none }
 
 // Reads the `from` and the `smooth` that may begin a line, in either order.
 fn Parser.opening(edit self, local: Zone) -> (Minute?, Period?) {
@@ -240,8 +240,19 @@ fn Parser.number<T>(edit self, convert: fn(Str) -> T?, complaint: Str) -> T {
 
 fn Parser.span(edit self) -> Span {
   start = @next_offset()
-  units.read_span(@scanner.eat_word(span_characters))
+  word = @scanner.eat_word(span_characters)
+  if could_be_months(@line.bytes[start..@scanner.offset()]) {
+    advice = "Write m for minutes, or else days, as in 30d"
+    fail @scanner.error_at(start, "a capital M could mean a month. {advice}")
+  }
+
+  units.read_span(word)
     else fail @scanner.error_at(start, "expected a time in whole minutes, such as 48h or 2d4h30m")
+}
+
+fn could_be_months(length: [u8]) -> Bool {
+  number = length.strip_suffix("M") else return false
+  number.any(byte => byte.is_digit()) and number.all(byte => byte.is_digit() or byte == '.')
 }
 
 fn Parser.period(edit self) -> Period {
