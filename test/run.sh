@@ -83,6 +83,17 @@ awk -F, 'NR == 1 { print; next } { print $1 "," (NR % 2 ? "0.800" : "1.499999") 
 follow_smoothed 180d wild.csv
 expect_line 'Its smoothed SG is 0.800, the median of 259201 readings in 180d.'
 
+# Two ditto marks are a year apart, and only the last row between them has a time that stands alone.
+{
+  printf 'time,sg,note\n2026-12-31 08:00,1.050,"\n'
+  sed 's/^/due /' year.csv
+  printf '2028-01-01 08:00,1.010,"\n'
+} > ditto.csv
+code=0
+"$PROGRAM" remaining "$tag" ditto.csv --at '2028-01-01 09:00' 2> out || code=$?
+[ "$code" = 1 ] || { echo "expected exit code 1 for a hidden row, but got $code"; exit 1; }
+grep -qF 'line 2 of the log: a quote opens here' out || { cat out; exit 1; }
+
 # A line that's nearly as long as one argument can be.
 long=$(awk 'BEGIN { printf "18C"; for (step = 0; step < 12000; step++) printf "; hold 1m" }')
 "$PROGRAM" follow "$long" tank.csv --at '2027-01-09 15:59' > out
