@@ -1,14 +1,7 @@
 # Notes
 
 ## Open questions about the spec
-- Should `--scale` convert the remaining line even where that changes the schedule? The ticket asks
-  for every temperature in it to be converted, but rounding a ramp can break rules 4 and 5.
-  `65F +1/12h to 66` takes 12 hours, and `18.3C +0.56/12h to 18.9` takes 24. For now the rules win,
-  and such a line stays in the tag's scale. That's so for most Fahrenheit ramps until their last
-  move.
-- Is a temperature that's rounded to the controller's tenth still "just what the original line
-  called for"? For now it is, so `64F hold 3d` is handed over as `17.8C`. The tag's own number is
-  then gone: 65F is handed over as 18.3C, which `--scale F` shows as 64.9F.
+None.
 
 ## Rules that must always hold
 1. Steps run in the order written, and neither time nor a row added to the end of the log sends the
@@ -17,8 +10,10 @@
 3. Gravity is only called stable when readings span the whole period, agree with each other, and
    have no gap that's too long. In a smoothed line, that's asked of the smoothed SGs.
 4. A ramp never passes its target, and never moves faster than the tag says.
-5. The next shift, following the remaining line, does just what the original line called for. Not
-   a minute of a hold is lost or added.
+5. Every remaining line is accepted, and the next shift, following it, does just what the original
+   line called for. Not a minute of a hold is lost or added. With `--scale`, a temperature that's
+   rounded to the controller's tenth counts as the same, and a remaining line that rounding would
+   otherwise change stays in the tag's scale.
 6. A line or a log that can't be understood is refused, with the place of the mistake.
 7. A last reading that may have been cut short of its third decimal never ends a step.
 8. The next shift, following the remaining line, allows just the gaps that the original line
@@ -84,6 +79,8 @@
   when rounding makes both of its ends the same.
 - If one step of the remaining line can't be converted, none is, and the exit code is still 0. The
   rest of `follow`'s answer is converted all the same.
+- A converted remaining line loses the tag's own number: 65F is handed over as 18.3C, which
+  `--scale F` shows as 64.9F.
 - `--scale` takes its letter in either case, and may come before the command.
 - Numbers that are read are never rounded. Gravity is 0.800 to 1.500 with up to six decimals, which
   keeps out 1020 and degrees Plato, and `within` is at most 0.100. Temperatures are -999 to 999 with

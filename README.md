@@ -129,6 +129,15 @@ can't be read, 3 if the answer was lost, and 101 for a crash or for help that co
   reading from before the handover can't end a step of the remaining line. If one is entered late,
   put it in its place in the log, and hand over again from the older line.
 
+## Limits
+
+- A log is for one tank and one batch. With `smooth` or `stable`, readings from before `from` still
+  count.
+- A half-written row counts once a line break follows it, and a filter such as `grep` adds one. A
+  last time that's cut before its offset counts as a local time.
+- `08:00-09:00` is a time with an offset, and a `-` before a temperature means below zero.
+- Wort that hasn't begun to ferment is stable, so put an `until SG<` step first.
+
 ## What's proved, and what's tested
 
 The proofs start from a line and a log that have been read, and stop before the answer is put into
@@ -184,7 +193,9 @@ original. So hand over again from the older line.
 - That a line, a log or a local time is read as what it means. That includes finding the log's first
   time, keeping all of its readings, and filling in 0.001 and 36 hours as the limits of stability.
 - That a mistake is refused, with its place. That includes a last reading that may be unfinished,
-  for which generated logs are cut off at every byte.
+  for which generated logs are cut off at every byte. It also includes a later step's `+4F`, a
+  length like `1M`, a gravity with no decimals, and a row that's hidden in a quoted cell. Such a row
+  is known by its time, so one whose time is mistyped too passes for part of a note.
 - That the commands pass on the right line, log and time, and all that `explain` and `follow` say in
   words, including their count of how long readings have been steady and the smoothed SG that
   `follow` shows.
