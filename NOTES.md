@@ -1,7 +1,9 @@
 # Notes
 
 ## Open questions about the spec
-None.
+- Should a row between ditto marks be refused if its time is mistyped too, as in `2027-01-03 8:00`?
+  For now rule 14 knows a row by its date and time, so that one passes for part of a note. Refusing
+  it would take refusing some notes of several lines, which are allowed.
 
 ## Rules that must always hold
 1. Steps run in the order written, and neither time nor a row added to the end of the log sends the
