@@ -1,11 +1,11 @@
 // These tests run the real main on a simulated machine.
 import clock { FakeClock }
 import server/scenarios { CommandResult, run_command }
+import ./helpers { berlin_rule }
 
 const tag = "'18C until SG<1.020; +1/12h to 21; hold stable 48h; drop 2'"
 
-// In 2027, these clocks skip 02:00 to 03:00 on 28 March, and repeat it on 31 October.
-const berlin = "TZ=CET-1CEST,M3.5.0,M10.5.0/3"
+const in_berlin = "TZ={berlin_rule}"
 
 const tank_log = """
   time,sg
@@ -521,7 +521,7 @@ test "a hold runs by the clock, with the log on standard input" with scenarios {
 test "a hold keeps its length when the clocks change" with scenarios {
   line = "'from 2027-03-27 12:00; 18C hold 48h'"
   with_tool(() => {
-    expect run_command("{berlin} remaining {line} tank.csv --at 2027-03-28T12:00")
+    expect run_command("{in_berlin} remaining {line} tank.csv --at 2027-03-28T12:00")
       == prints("from 2027-03-28 12:00; 18C hold 25h")
   })
 }
@@ -549,11 +549,11 @@ test "a hold ends on time, after handovers around a change of the clocks" with s
     var line = "from {start}; 18C hold 48h; drop 2"
     for (at, left) in handovers[..] + [(last_minute, "1m")] {
       next = "from {at}; 18C hold {left}; drop to 2"
-      expect run_command("{berlin} remaining '{line}' tank.csv --at '{at}'") == prints(next)
+      expect run_command("{in_berlin} remaining '{line}' tank.csv --at '{at}'") == prints(next)
       line = next
     }
 
-    expect run_command("{berlin} remaining '{line}' tank.csv --at '{end}'")
+    expect run_command("{in_berlin} remaining '{line}' tank.csv --at '{end}'")
       == prints("from {end}; 2C")
   })
 }
@@ -586,8 +586,8 @@ test "explain and follow show the cellar's clock, and count real minutes" with s
     from 2027-10-31 03:00; 18C hold 1h20m and until stable 2h gap 30m
     """
   with_tool(() => {
-    expect run_command("{berlin} explain {line}").stdout.starts_with("From 2027-10-31 01:30:\n")
-    expect run_command("{berlin} follow {line} - --at '2027-10-31 03:00'", input: log)
+    expect run_command("{in_berlin} explain {line}").stdout.starts_with("From 2027-10-31 01:30:\n")
+    expect run_command("{in_berlin} follow {line} - --at '2027-10-31 03:00'", input: log)
       == prints(expected)
   })
 }
@@ -686,7 +686,7 @@ test "a note may mention a time, or be just a time on one line" with scenarios {
 }
 
 test "a refusal shows the cellar's clock too" with scenarios {
-  command = "{berlin} remaining 18C tank.csv --at '2027-01-01 07:59'"
+  command = "{in_berlin} remaining 18C tank.csv --at '2027-01-01 07:59'"
   with_tool(() => {
     expect run_command(command)
       == refuses("at 2027-01-01 07:59, the schedule hasn't begun. It starts at 2027-01-01 08:00")

@@ -1,3 +1,5 @@
+import ./helpers { refusal_of }
+
 fn steps_of(line: Str) -> List<Step> { parse(line).steps }
 
 test "the spec's tag" {
@@ -101,12 +103,8 @@ test "a mistake is refused, with its column" {
     ("18C until SG<1.020 smooth 6h", 20, "goes before the first step"),
     ("smooth 6h; 18C; drop 2; smooth", 25, "goes before the first step"),
   )
-  _ = parse(line) catch e {
-    expect e.column == column and e.message.contains(words)
-    return
-  }
-
-  panic("the line was accepted")
+  refusal = refusal_of(() => parse(line))
+  expect refusal.column == column and refusal.message.contains(words)
 }
 
 test "each number takes only the signs that make sense there" {
@@ -145,14 +143,10 @@ test "a drop only goes below 28F if it says to or by" (drawn: Hundredths) {
   line = "{before}{word}{number}{unit}{later}"
 
   if letter == "F" and word == "" and number < 28 {
-    _ = parse(line) catch e {
-      expect e.offset == before.size
-      expect e.message.contains("drop to {units.degrees_text(number)} ")
-      expect e.message.ends_with("drop by {units.degrees_text(number.abs())}")
-      return
-    }
-
-    panic("the line was accepted")
+    refusal = refusal_of(() => parse(line))
+    expect refusal.offset == before.size
+    expect refusal.message.contains("drop to {units.degrees_text(number)} ")
+    expect refusal.message.ends_with("drop by {units.degrees_text(number.abs())}")
   } else if word == "by " and number < 0 {
     expect parse(line) fails ParseError { .. }
   } else {
@@ -200,12 +194,8 @@ test "a capital M is only minutes after days or hours, wherever the length is" (
   )
   minutes = Int(count) + 1
   for number in ["{count}", "0{count}", "{count}.", "{count}.0", "{count}.5", ".5"] {
-    _ = parse("{before}{number}M{after}") catch e {
-      expect e.offset == before.size and e.message.contains("month")
-      continue
-    }
-
-    panic("the line was accepted")
+    refusal = refusal_of(() => parse("{before}{number}M{after}"))
+    expect refusal.offset == before.size and refusal.message.contains("month")
   }
 
   (larger, more) = each(("1H", 60), ("1h", 60), ("2D", 2880), ("0d0h", 0))

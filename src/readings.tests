@@ -1,3 +1,5 @@
+import ./helpers { berlin, refusal_of }
+
 fn read_utc(text: Str) -> TankLog { read_log(text, Zone.new_utc()) }
 
 test "columns are found by name, and a row may have no gravity" {
@@ -63,18 +65,13 @@ test "a mistake is refused, with its line" {
     ("time,sg\n2027-01-05 08:00,0\n", 2, "expected a gravity"),
     ("time,sg\n2027-01-05 08:00,\n2027-01-05 07:59,1.050\n", 3, "before the one above"),
   )
-  _ = read_utc(text) catch e {
-    expect e.line == line
-    expect e.message.contains(words)
-    return
-  }
-
-  panic("the log was accepted")
+  refusal = refusal_of(() => read_utc(text))
+  expect refusal.line == line
+  expect refusal.message.contains(words)
 }
 
 test "a log runs on through the hour that the clocks repeat" {
-  berlin = zone.parse_posix("CET-1CEST,M3.5.0,M10.5.0/3") else panic("that's a valid rule")
-  log = read_log("time,sg\n2027-10-31 02:45,1.010\n2027-10-31 02:00,1.010\n", berlin)
+  log = read_log("time,sg\n2027-10-31 02:45,1.010\n2027-10-31 02:00,1.010\n", berlin())
   expect log.readings[1].time - log.readings[0].time == 15
 }
 
@@ -99,12 +96,8 @@ test "a mistake's line is counted through whatever comes before it" (fillers: Li
   before = "\u{feff}time,sg,note\n" + fillers.map(filler => filler.text).join("")
   expect read_utc(before).readings.size == fillers.count(filler => filler is :reading)
 
-  _ = read_log(concat([before, mistake]), Zone.new_utc()) catch e {
-    expect e.line == 2 + fillers.sum(filler => filler.lines)
-    return
-  }
-
-  panic("the log was accepted")
+  refusal = refusal_of(() => read_log(concat([before, mistake]), Zone.new_utc()))
+  expect refusal.line == 2 + fillers.sum(filler => filler.lines)
 }
 
 table Note | text: Str {
@@ -145,12 +138,9 @@ test "a time that stands alone in a cell of several lines is refused where the q
 
   // Ditto marks in different columns also give the row the wrong count of cells.
   extra = each("", ",")
-  _ = read_utc("time,a,sg,b\n\n2027-01-05 08:00,{earlier},1.050,\"{note}\"{extra}\n") catch e {
-    expect e.line == line and e.message.contains("a quote opens here")
-    return
-  }
-
-  panic("the log was accepted")
+  text = "time,a,sg,b\n\n2027-01-05 08:00,{earlier},1.050,\"{note}\"{extra}\n"
+  refusal = refusal_of(() => read_utc(text))
+  expect refusal.line == line and refusal.message.contains("a quote opens here")
 }
 
 // Where a log has its gravity. The other number in a row could pass for one.
@@ -194,12 +184,8 @@ test "a gravity with a decimal comma is refused, even if its row has the right c
   written = units.density_text(gravity).replace(".", ",")
   rows = above.map(earlier => "1970-01-01 01:00,{units.density_text(earlier)},\n")
   below = each("", "\n", "\r\n1970-01-01 02:00,1.050,\n")
-  _ = read_utc("time,sg,note\n{rows.join("")}1970-01-01 01:00,{written}{below}") catch e {
-    expect e.line == above.size + 2
-    return
-  }
-
-  panic("the log was accepted")
+  text = "time,sg,note\n{rows.join("")}1970-01-01 01:00,{written}{below}"
+  expect refusal_of(() => read_utc(text)).line == above.size + 2
 }
 
 test "a gravity of 1 needs a decimal, however it's written and wherever it is" {

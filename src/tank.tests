@@ -1,6 +1,7 @@
 // Compares the program with a brewer who watches the tank minute by minute. The model is written
 // from README.md's words, and calls none of the program's code. Its numbers are small, so that
 // readings, gaps, the ends of steps and a change of the clocks often fall on the same minute.
+import ./helpers { berlin_rule, zone_of }
 import ./parse
 import ./readings
 import ./report
@@ -29,8 +30,8 @@ const last_minute = 59
 // At the minute `change` since 1970, the cellar's clocks reach `hour` and move by `jump` minutes.
 table Cellar    | rule: Str                        | date: Str    | change: Minute | hour: Int | jump: Int {
   utc           | "UTC0"                           | "1970-01-01" | 60             | 1         | 0
-  berlin_spring | "CET-1CEST,M3.5.0,M10.5.0/3"     | "2027-03-28" | 30_103_260     | 2         | 60
-  berlin_autumn | "CET-1CEST,M3.5.0,M10.5.0/3"     | "2027-10-31" | 30_415_740     | 3         | -60
+  berlin_spring | berlin_rule                      | "2027-03-28" | 30_103_260     | 2         | 60
+  berlin_autumn | berlin_rule                      | "2027-10-31" | 30_415_740     | 3         | -60
   boston_autumn | "EST5EDT,M3.2.0,M11.1.0"         | "2027-11-07" | 30_426_120     | 2         | -60
   lord_howe     | "LST-10:30LDT-11,M10.1.0,M4.1.0" | "2027-04-04" | 30_112_740     | 2         | -30
 }
@@ -131,7 +132,7 @@ test "matches the model, with the first tag and with a new one every minute" (
 ) {
   window: Int? = each(none, drawn_window)
   cellar = each(Cellar.all)
-  local = zone.parse_posix(cellar.rule) else panic("that's a valid rule")
+  local = zone_of(cellar.rule)
   start = cellar.change - lead
 
   // The log opens with a row that has no gravity. If the tag has a `from`, that row is earlier.

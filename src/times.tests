@@ -1,7 +1,4 @@
-// In 2027, these clocks skip 02:00 to 03:00 on 28 March, and repeat it on 31 October.
-fn berlin() -> Zone {
-  zone.parse_posix("CET-1CEST,M3.5.0,M10.5.0/3") else panic("that's a valid rule")
-}
+import ./helpers { berlin, berlin_rule, zone_of }
 
 test "a time may have a T, seconds or an offset" {
   written = each("1970-01-02 01:05", "1970-01-02t01:05:59", "1970-01-02T00:05Z")
@@ -57,21 +54,21 @@ test "a time reads back in any zone, either side of any change of its clocks" (
 // did until 1972.
 test "every minute near an awkward time reads back" {
   (rule, awkward) = each(
-    ("CET-1CEST,M3.5.0,M10.5.0/3", "2027-03-28 01:00Z"),
-    ("CET-1CEST,M3.5.0,M10.5.0/3", "2027-10-31 01:00Z"),
+    (berlin_rule, "2027-03-28 01:00Z"),
+    (berlin_rule, "2027-10-31 01:00Z"),
     ("NST3:30NDT,M3.2.0,M11.1.0", "2027-11-07 04:30Z"),
     ("CST5CDT,M3.2.0/0,M11.1.0/1", "2027-03-14 05:00Z"),
     ("AAA0BBB-2,M3.5.0/1,M10.5.0/3", "2027-10-31 01:00Z"),
     ("MMT0:44:30", "1972-01-06 12:00Z"),
     ("AAA0:44:30BBB,M3.5.0,M10.5.0/3", "2027-10-31 02:44Z"),
   )
-  local = zone.parse_posix(rule) else panic("that's a valid rule")
+  local = zone_of(rule)
   middle = read(awkward, local)
   for minute in middle - 150..=middle + 150 { expect read(text(minute, local), local) == minute }
 }
 
 test "the first and last minutes read back, where the clocks show another year" {
-  local = zone.parse_posix(each("AAA12", "BBB-14")) else panic("that's a valid rule")
+  local = zone_of(each("AAA12", "BBB-14"))
   minute = each(0, 4_222_846_079)
   expect read(text(minute, local), local) == minute
 }

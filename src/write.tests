@@ -1,4 +1,5 @@
 import scan
+import ./helpers { berlin_rule, zone_of }
 import ./parse { parse }
 
 test "a tidy line is written as it was" {
@@ -13,8 +14,8 @@ test "a tidy line is written as it was" {
 }
 
 test "any schedule reads back the same" (plan: Schedule) {
-  rule = each("UTC0", "CET-1CEST,M3.5.0,M10.5.0/3", "NST3:30NDT,M3.2.0,M11.1.0")
-  local = zone.parse_posix(rule) else panic("that's a valid rule")
+  rule = each("UTC0", berlin_rule, "NST3:30NDT,M3.2.0,M11.1.0")
+  local = zone_of(rule)
   written = line(plan, local)
 
   // Nothing makes a ramp that's already at its target, and the parser refuses one.
