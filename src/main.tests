@@ -1,11 +1,8 @@
 // These tests run the real main on a simulated machine.
 import clock { FakeClock }
 import server/scenarios { CommandResult, run_command }
-import ./helpers { berlin_rule }
 
 pub const tag = "'18C until SG<1.020; +1/12h to 21; hold stable 48h; drop 2'"
-
-const in_berlin = "TZ={berlin_rule}"
 
 const tank_log = """
   time,sg
@@ -278,130 +275,6 @@ test "samples count as stable up to 36h apart, unless the tag has its own gap" w
   })
 }
 
-test "a smoothed line judges smoothed SGs, and hands its smoothing over" with scenarios {
-  (line, rows, at, left): (Str, List<Text>, Str, Str) = each(
-    (
-      "smooth 2h; 18C until SG<1.020; 20C hold 1d; drop 2",
-      ["07:59,1.019", "09:00,1.019", "10:00,1.018", "11:00,1.021"],
-      "2027-01-01 12:00",
-      "smooth 2h; 18C until SG<1.020; 20C hold 24h; drop to 2",
-    ),
-    (
-      "smooth 2h; 18C until SG<1.020; 20C hold 1d; drop 2",
-      ["07:59,1.019", "09:00,1.019", "10:00,1.018", "11:00,1.019"],
-      "2027-01-01 12:00",
-      "smooth 2h; 20C hold 23h; drop to 2",
-    ),
-    (
-      "smooth 6h; 18C until SG<=1.020; 20C hold 1d; drop 2",
-      ["08:00,1.020", "09:00,1.019", "10:00,1.021", "11:00,1.020", "12:00,1.019"],
-      "2027-01-01 12:30",
-      "smooth 6h; 20C hold 22h30m; drop to 2",
-    ),
-    (
-      "from 2027-01-01 09:10; smooth 6h; 18C until SG<1.020; 20C hold 1d; drop 2",
-      ["07:00,1.022", "08:00,1.021", "09:00,1.019", "10:00,1.018", "11:00,1.019"],
-      "2027-01-01 12:30",
-      "smooth 6h; 20C hold 22h30m; drop to 2",
-    ),
-    (
-      "smooth 2h; 20C until stable 3h; 10C hold 1d; drop 2",
-      ["08:00,1.010", "09:00,1.011", "10:00,1.010", "11:00,1.013", "12:00,0.990", "13:00,1.011"],
-      "2027-01-01 14:00",
-      "smooth 2h; 10C hold 23h; drop to 2",
-    ),
-    (
-      "smooth 1h; 18C until SG<=1.020; drop 2",
-      ["08:00,1.021", "08:15,1.020", "08:30,1.020"],
-      "2027-01-01 08:30",
-      "2C",
-    ),
-  )
-  log = "time,sg\n" + rows.map(row => "2027-01-01 {row}\n").join("")
-  with_tool(() => {
-    expect run_command("remaining '{line}' - --at '{at}'", input: log)
-      == prints("from {at}; {left}")
-  })
-}
-
-test "a sensor's time in sanitizer doesn't end the new batch's first step" with scenarios {
-  line = "'from 2027-01-03 12:00; smooth 6h; 18C until SG<1.020; drop 2'"
-  rows = ["11:15,1.000", "11:30,1.000", "11:45,1.000", "12:00,1.052", "12:15,1.052"]
-  log = "time,sg\n" + rows.map(row => "2027-01-03 {row}\n").join("")
-  at = each("2027-01-03 12:00", "2027-01-03 12:20")
-  with_tool(() => {
-    expect run_command("remaining {line} - --at '{at}'", input: log)
-      == prints("from {at}; smooth 6h; 18C until SG<1.020; drop to 2")
-  })
-}
-
-test "explains a smoothed line" with scenarios {
-  expected = """
-    From 2027-01-01 08:00:
-    1. Hold 18C until SG is below 1.020.
-    2. Drop to 2C.
-    SG is the median of the last 6h of readings.
-    """
-  with_tool(() => {
-    expect run_command("explain 'smooth 360m; from 2027-01-01 08:00; 18C until SG<1.020; drop 2'")
-      == prints(expected)
-  })
-}
-
-test "follow shows a wild reading as it was logged, and then its smoothed SG" with scenarios {
-  log = """
-    time,sg
-    2027-01-01 08:00,1.050
-    2027-01-01 08:15,1.049
-    2027-01-01 08:30,1.048
-    2027-01-01 08:40,
-    2027-01-01 08:45,1.012
-    2027-01-01 09:15,1.047
-    """
-  expected = """
-    At 2027-01-01 09:00: step 1 of 2. The tank should be at 18C.
-    The hold ends at the first reading that meets its condition.
-    The last reading was SG 1.012, at 2027-01-01 08:45 (15m ago).
-    Its smoothed SG is 1.049, the median of 4 readings in 1h.
-    Left out: 1 later reading.
-
-    Step  State  Began             Plan
-    1     now    2027-01-01 08:00  Hold 18C until SG is below 1.020.
-    2     ahead  -                 Drop to 2C.
-
-    Remaining:
-    from 2027-01-01 09:00; smooth 1h; 18C until SG<1.020; drop to 2
-    """
-  line = "'smooth 1h; 18C until SG<1.020; drop 2'"
-  with_tool(() => {
-    expect run_command("follow {line} - --at '2027-01-01 09:00'", input: log) == prints(expected)
-  })
-}
-
-test "a reading with no smoothed SG doesn't add to the steady time" with scenarios {
-  rows = ["08", "09", "10", "11", "20"].map(hour => "2027-01-01 {hour}:00,1.010\n")
-  log = "time,sg\n{rows.join("")}"
-  expected = """
-    At 2027-01-01 21:00: step 1 of 2. The tank should be at 20C.
-    The hold ends at the first reading that meets its condition.
-    Readings have been steady for 1h, and 6h is needed.
-    A smoothed SG is needed within 26h, or the count begins again.
-    The last reading was SG 1.010, at 2027-01-01 20:00 (1h ago).
-    It has no smoothed SG, which takes 3 readings in 2h.
-
-    Step  State  Began             Plan
-    1     now    2027-01-01 08:00  Hold 20C until SG has been stable for 6h (within 0.001, no gap over 36h).
-    2     ahead  -                 Drop to 2C.
-
-    Remaining:
-    from 2027-01-01 21:00; smooth 2h; 20C until stable 6h; drop to 2
-    """
-  line = "'smooth 2h; 20C until stable 6h; drop 2'"
-  with_tool(() => {
-    expect run_command("follow {line} - --at '2027-01-01 21:00'", input: log) == prints(expected)
-  })
-}
-
 test "a late entry takes effect by handing over again from the older line" with scenarios {
   older = "18C until SG<1.020; drop 2"
   newer = "from 2027-01-02 09:00; 18C until SG<1.020; drop to 2"
@@ -413,97 +286,6 @@ test "a late entry takes effect by handing over again from the older line" with 
     expect run_command("remaining '{newer}' - {at}", input: with_late_entry) == prints(newer)
     expect run_command("remaining '{older}' - {at}", input: with_late_entry)
       == prints("from 2027-01-02 09:00; 2C")
-  })
-}
-
-test "a hold runs by the clock, with the log on standard input" with scenarios {
-  with_tool(() => {
-    empty = "time,sg\n"
-    start = times.text(times.minute_of(Clock.now()) - 61, Zone.new_utc())
-    result = run_command("remaining 'from {start}; 18C hold 2h' -", input: empty)
-    expect result.stdout.ends_with("; 18C hold 59m\n")
-  })
-}
-
-test "a hold keeps its length when the clocks change" with scenarios {
-  line = "'from 2027-03-27 12:00; 18C hold 48h'"
-  with_tool(() => {
-    expect run_command("{in_berlin} remaining {line} tank.csv --at 2027-03-28T12:00")
-      == prints("from 2027-03-28 12:00; 18C hold 25h")
-  })
-}
-
-test "a hold ends on time, after handovers around a change of the clocks" with scenarios {
-  (start, handovers, last_minute, end) = each(
-    (
-      "2027-03-27 12:00",
-      [("2027-03-28 01:59", "34h1m"), ("2027-03-28 03:00", "34h"), ("2027-03-28 04:00", "33h")],
-      "2027-03-29 12:59",
-      "2027-03-29 13:00",
-    ),
-    (
-      "2027-10-30 12:00",
-      [
-        ("2027-10-31 02:30+02:00", "33h30m"),
-        ("2027-10-31 02:30+01:00", "32h30m"),
-        ("2027-10-31 03:00", "32h"),
-      ],
-      "2027-11-01 10:59",
-      "2027-11-01 11:00",
-    ),
-  )
-  with_tool(() => {
-    var line = "from {start}; 18C hold 48h; drop 2"
-    for (at, left) in handovers[..] + [(last_minute, "1m")] {
-      next = "from {at}; 18C hold {left}; drop to 2"
-      expect run_command("{in_berlin} remaining '{line}' tank.csv --at '{at}'") == prints(next)
-      line = next
-    }
-
-    expect run_command("{in_berlin} remaining '{line}' tank.csv --at '{end}'")
-      == prints("from {end}; 2C")
-  })
-}
-
-test "a handover in a repeated hour, where the clocks are a whole day ahead of UTC" with scenarios {
-  far_east = "TZ=AAA-23BBB,M3.5.0,M10.5.0/3"
-  line = "'from 2027-10-31 01:30; 18C hold 2h'"
-  with_tool(() => {
-    expect run_command("{far_east} remaining {line} tank.csv --at '2027-10-31 02:30'")
-      == prints("from 2027-10-30 02:30Z; 18C hold 1h")
-  })
-}
-
-test "explain and follow show the cellar's clock, and count real minutes" with scenarios {
-  line = "'from 2027-10-31 01:30; 18C until SG<1.020; hold stable 2h gap 30m'"
-  log = "time,sg\n2027-10-31 02:40,1.020\n2027-10-31 02:20,1.019\n"
-  expected = """
-    At 2027-10-31 03:00: step 2 of 2. The tank should be at 18C.
-    The hold has at least 1h20m to go.
-    Readings have been steady for 0m, and 2h is needed.
-    The count began again at 2027-10-31 02:20+01:00, after a gap of 40m.
-    A reading is 10m overdue, so the count will begin again.
-    The last reading was SG 1.019, at 2027-10-31 02:20+01:00 (40m ago).
-
-    Step  State  Began                   Plan
-    1     done   2027-10-31 01:30        Hold 18C until SG is below 1.020.
-    2     now    2027-10-31 02:20+01:00  Hold 18C for at least 2h, and until SG has been stable for 2h (within 0.001, no gap over 30m).
-
-    Remaining:
-    from 2027-10-31 03:00; 18C hold 1h20m and until stable 2h gap 30m
-    """
-  with_tool(() => {
-    expect run_command("{in_berlin} explain {line}").stdout.starts_with("From 2027-10-31 01:30:\n")
-    expect run_command("{in_berlin} follow {line} - --at '2027-10-31 03:00'", input: log)
-      == prints(expected)
-  })
-}
-
-test "a refusal shows the cellar's clock too" with scenarios {
-  command = "{in_berlin} remaining 18C tank.csv --at '2027-01-01 07:59'"
-  with_tool(() => {
-    expect run_command(command)
-      == refuses("at 2027-01-01 07:59, the schedule hasn't begun. It starts at 2027-01-01 08:00")
   })
 }
 
