@@ -51,6 +51,16 @@ test "explains the other kinds of step" with scenarios {
   with_tool(() => { expect run_command("explain {line}") == prints(expected) })
 }
 
+test "explains a line that's spelled loosely" with scenarios {
+  line = "'12°c for 1.5d; -4/1d to 1 next in 90m; hold until sg<=1.0105;'"
+  expected = """
+    1. Hold 12C for 36h.
+    2. Lower 12C to 1C, by 4C every 24h, the first time after 1h30m. This takes 49h30m.
+    3. Hold 1C until SG is 1.0105 or below.
+    """
+  with_tool(() => { expect run_command("explain {line}") == prints(expected) })
+}
+
 test "follows the spec's tag through a log" with scenarios {
   expected = """
     At 2027-01-04 14:37: step 2 of 4. The tank should be at 19C.
@@ -107,6 +117,39 @@ test "samples count as stable up to 36h apart, unless the tag has its own gap" w
   with_tool(() => {
     expect run_command("remaining '{line}' - --at '{at}'", input: log)
       == prints("from {at}; {left}")
+  })
+}
+
+test "follow says where a gap broke the count, and that a reading is overdue" with scenarios {
+  line = "'20C hold stable 48h; drop 2'"
+  log = "time,sg\n2027-01-01 08:00,1.011\n2027-01-03 08:00,1.010\n2027-01-04 08:00,1.010\n"
+  expected = """
+    At 2027-01-05 21:00: step 1 of 2. The tank should be at 20C.
+    The hold ends at the first reading that meets its condition.
+    Readings have been steady for 24h, and 48h is needed.
+    The count began again at 2027-01-03 08:00, after a gap of 48h.
+    A reading is 1h overdue, so the count will begin again.
+    The last reading was SG 1.010, at 2027-01-04 08:00 (37h ago).
+
+    Step  State  Began             Plan
+    1     now    2027-01-01 08:00  Hold 20C for at least 48h, and until SG has been stable for 48h (within 0.001, no gap over 36h).
+    2     ahead  -                 Drop to 2C.
+
+    Remaining:
+    from 2027-01-05 21:00; 20C until stable 48h; drop to 2
+    """
+  with_tool(() => {
+    expect run_command("follow {line} - --at '2027-01-05 21:00'", input: log) == prints(expected)
+  })
+}
+
+test "a spreadsheet's log starts at its first row, and its seconds don't count" with scenarios {
+  line = "'18C hold 1d and until SG<1.020; 20C hold 1d; drop 2'"
+  log = "Temp,SG,Time\r\n18,,2027-01-01 08:00:40\r\n,,\r\n"
+    + "18,1.015,2027-01-02T07:59\r\n18,1.015,2027-01-02 08:00:10\r\n"
+  with_tool(() => {
+    expect run_command("remaining {line} - --at '2027-01-02 09:00'", input: log)
+      == prints("from 2027-01-02 09:00; 20C hold 23h; drop to 2")
   })
 }
 

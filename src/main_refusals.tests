@@ -96,6 +96,14 @@ test "a + or an M is allowed where it can only mean one thing" with scenarios {
   with_tool(() => { expect run_command("explain {line}") == prints(expected) })
 }
 
+test "a line can't be followed before its from, even if the log has begun" with scenarios {
+  line = "'from 2027-01-02 08:00; 18C hold 1d'"
+  with_tool(() => {
+    expect run_command("follow {line} tank.csv --at '2027-01-02 07:59'")
+      == refuses("at 2027-01-02 07:59, the schedule hasn't begun. It starts at 2027-01-02 08:00")
+  })
+}
+
 test "refuses a log that it can't follow" with scenarios {
   command = "remaining 18C - --at '2027-01-02 08:00'"
   with_tool(() => {
@@ -123,6 +131,15 @@ test "a half-written reading is refused, whatever time is asked about" with scen
     expect run_command("{command} {arguments}", input: log) == refuses(
       "line 3 of the log: this reading may be unfinished. A line break after it will make it count"
     )
+  })
+}
+
+test "of a log's mistakes, the one that's read first is reported" with scenarios {
+  log = "time,sg\n2027-01-02 08:00,1.050\n2027-01-01 08:00,1\n2027-01-03 08:00,1.0"
+  command = "remaining '18C until SG<1.020; drop 2' - --at '2027-01-03 09:00'"
+  with_tool(() => {
+    expect run_command(command, input: log)
+      == refuses("line 3 of the log: this time is before the one above it")
   })
 }
 

@@ -142,6 +142,17 @@ test "writes what remains in Celsius, in the same words" with scenarios {
   })
 }
 
+test "a drop and a setting are still written when rounding leaves them no change" with scenarios {
+  line = "'50.05F hold 2d; drop by 0.05; 50.02F hold 1d'"
+  with_tool(() => {
+    expect run_command("remaining {line} - --at '2027-01-01 09:00' --scale C", input: short_log)
+      == prints("from 2027-01-01 09:00; 10C hold 47h; drop to 10; 10C hold 24h")
+  })
+}
+
+const stays_in_fahrenheit = "ferment: the remaining line stays in F, "
+  + "since it wouldn't be the same schedule in C. Follow it with --scale C\n"
+
 test "a remaining line that rounding would change stays in the tag's scale" with scenarios {
   arguments = "'65F +1/12h to 66; drop 35' - --at '2027-01-01 09:00' --scale C"
   left = "from 2027-01-01 09:00; 65F +1/12h to 66 next in 11h; drop to 35"
@@ -158,12 +169,19 @@ test "a remaining line that rounding would change stays in the tag's scale" with
     Remaining:
     {left}
     """
-  stderr = "ferment: the remaining line stays in F, since it wouldn't be the same schedule in C. "
-    + "Follow it with --scale C\n"
   with_tool(() => {
     expect run_command("remaining {arguments}", input: short_log)
-      == CommandResult { ..prints(left), stderr }
+      == CommandResult { ..prints(left), stderr: stays_in_fahrenheit }
     expect run_command("follow {arguments}", input: short_log)
-      == CommandResult { ..prints(expected), stderr }
+      == CommandResult { ..prints(expected), stderr: stays_in_fahrenheit }
+  })
+}
+
+test "a line also stays in the tag's scale partway through its ramp" with scenarios {
+  arguments = "'64F +1/12h to 70; hold 2d' - --at '2027-01-01 21:00' --scale C"
+  left = "from 2027-01-01 21:00; 65F +1/12h to 70 next in 11h; hold 48h"
+  with_tool(() => {
+    expect run_command("remaining {arguments}", input: short_log)
+      == CommandResult { ..prints(left), stderr: stays_in_fahrenheit }
   })
 }

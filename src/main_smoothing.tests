@@ -125,3 +125,25 @@ test "a reading with no smoothed SG doesn't add to the steady time" with scenari
     expect run_command("follow {line} - --at '2027-01-01 21:00'", input: log) == prints(expected)
   })
 }
+
+test "a high reading can't end a step on a low median, or undo one later" with scenarios {
+  rows = ["08:00,1.019", "09:00,1.018", "10:00,1.030", "10:30,1.017", "11:00,1.040"]
+  log = "time,sg\n" + rows.map(row => "2027-01-01 {row}\n").join("")
+  expected = """
+    At 2027-01-01 11:15: finished. The tank should be at 1.7C.
+    The last reading was SG 1.040, at 2027-01-01 11:00 (15m ago).
+    Its smoothed SG is 1.030, the median of 4 readings in 2h.
+
+    Step  State  Began             Plan
+    1     done   2027-01-01 08:00  Hold 17.8C until SG is below 1.020.
+    2     done   2027-01-01 10:30  Drop to 1.7C.
+
+    Remaining:
+    from 2027-01-01 11:15; 1.7C
+    """
+  line = "'smooth 2h; 64F until SG<1.020; drop to 35'"
+  with_tool(() => {
+    expect run_command("follow {line} - --at '2027-01-01 11:15' --scale C", input: log)
+      == prints(expected)
+  })
+}
