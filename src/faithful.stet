@@ -4,7 +4,7 @@ import ./forward
 import ./handover { remaining, rest_of }
 import ./progress { Progress, is_end, is_history, may_end, temperature }
 import ./ramp
-import ./readings { Reading, in_order }
+import ./judging { JudgedReading, in_order }
 import ./schedule { Ramp, Step, Steps }
 import ./times { Minute }
 import ./units { Span, Temperature }
@@ -14,7 +14,7 @@ import ./units { Span, Temperature }
 // handover has begun at the same minute.
 pub proof fn handover_changes_nothing(
   steps: Steps,
-  log: [Reading],
+  log: [JudgedReading],
   known: Size,
   so_far: Progress,
   original: Progress,
@@ -54,7 +54,7 @@ pub proof fn converting_changes_nothing(
   shown: Conversion,
   rest: Steps,
   converted: Steps,
-  log: [Reading],
+  log: [JudgedReading],
   resumed: Progress,
 ) {
   require are_alike(shown, rest, converted)
@@ -64,7 +64,7 @@ pub proof fn converting_changes_nothing(
 }
 
 // The rest of an unfinished step may end at just the times that the whole step may.
-proof fn ends_alike(step: Step, began: Minute, log: [Reading], known: Size, now: Minute) {
+proof fn ends_alike(step: Step, began: Minute, log: [JudgedReading], known: Size, now: Minute) {
   require began <= now, known <= log.size, every at in known..log.size { log[at].time >= now }
   require every time: Int { time > now or not may_end(step, began, log[..known], time) }
 
@@ -115,7 +115,7 @@ proof fn stay_in_step(
   steps: [Step],
   rest: [Step],
   done: Size,
-  log: [Reading],
+  log: [JudgedReading],
   original: Progress,
   resumed: Progress,
   count: Size,

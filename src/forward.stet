@@ -1,10 +1,10 @@
 // Proves that steps advance in order, and never go backward.
 import ./progress { Progress, follow, is_end, is_history, may_end, meets }
-import ./readings { Reading, in_order }
+import ./judging { JudgedReading, in_order }
 import ./schedule { Condition, Step, Steps }
 import ./times { Minute }
 
-pub proof fn steps_begin_in_order(steps: Steps, start: Minute, log: [Reading], now: Minute) {
+pub proof fn steps_begin_in_order(steps: Steps, start: Minute, log: [JudgedReading], now: Minute) {
   require start <= now, in_order(log)
 
   spec began = follow(steps, start, log, now).began
@@ -15,7 +15,7 @@ pub proof fn steps_begin_in_order(steps: Steps, start: Minute, log: [Reading], n
 // `log[..known]` is the log as it was for `before`.
 pub proof fn never_goes_back(
   steps: Steps,
-  log: [Reading],
+  log: [JudgedReading],
   known: Size,
   before: Progress,
   after: Progress,
@@ -36,7 +36,7 @@ pub proof fn never_goes_back(
 }
 
 // Readings that were taken after a history's `now` don't alter it.
-pub proof fn history_stays(history: Progress, steps: [Step], log: [Reading], known: Size) {
+pub proof fn history_stays(history: Progress, steps: [Step], log: [JudgedReading], known: Size) {
   require known <= log.size, in_order(log), is_history(history, steps, log[..known])
   require every at in known..log.size { log[at].time > history.now }
   claim is_history(history, steps, log)
@@ -52,7 +52,7 @@ pub proof fn history_stays(history: Progress, steps: [Step], log: [Reading], kno
 // Steps that ended at their first chance ended at the same times in any history.
 pub proof fn histories_agree(
   steps: [Step],
-  log: [Reading],
+  log: [JudgedReading],
   began: [Minute],
   other: Progress,
   count: Size,
@@ -66,18 +66,23 @@ pub proof fn histories_agree(
 }
 
 // Rows are only added after the last one, so they offer a step no earlier chance to end.
-proof fn end_stays(step: Step, began: Int, log: [Reading], known: Size, end: Int) {
+proof fn end_stays(step: Step, began: Int, log: [JudgedReading], known: Size, end: Int) {
   require known <= log.size, in_order(log), is_end(step, began, log[..known], end)
   claim is_end(step, began, log, end)
 }
 
 // Whether a reading meets a condition depends only on the rows up to it.
-pub proof fn later_rows_are_ignored(condition: Condition, log: [Reading], known: Size, at: Int) {
+pub proof fn later_rows_are_ignored(
+  condition: Condition,
+  log: [JudgedReading],
+  known: Size,
+  at: Int,
+) {
   require 0 <= at < known <= log.size
   claim meets(condition, log[..known], at) == meets(condition, log, at)
 }
 
-pub proof fn began_by_now(history: Progress, steps: [Step], log: [Reading], step: Size) {
+pub proof fn began_by_now(history: Progress, steps: [Step], log: [JudgedReading], step: Size) {
   require is_history(history, steps, log)
   claim if step < history.began.size { history.began[step] <= history.now }
   decreases history.began.size - step

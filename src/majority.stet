@@ -1,4 +1,5 @@
 // Proves that a few false lows can't end a step of a smoothed line, and nor can a high reading.
+import ./progress
 import ./readings { Reading, TankLog, in_order }
 import ./schedule { Condition, Schedule }
 import ./smoothing { comes_from_window, last_window, median, medians }
@@ -30,7 +31,7 @@ pub proof fn low_gravity_takes_a_majority(
 
   spec smoothed = medians(log.readings, length)
   prove every at in 0..smoothed.size {
-    if is_met(condition, smoothed[at].gravity) and is_met(condition, smoothed[at].own_gravity) {
+    if progress.meets(condition, smoothed, at) {
       any row in 0..log.readings.size {
         log.readings[row].time == smoothed[at].time
           and is_met(condition, log.readings[row].gravity)

@@ -1,6 +1,6 @@
 // Follows a schedule through a log.
 import ./ramp
-import ./readings { Reading, in_order }
+import ./judging { JudgedReading, in_order }
 import ./schedule { Condition, Step, Steps }
 import ./stability
 import ./times { Minute }
@@ -17,7 +17,7 @@ pub fn Progress.current(self) -> Size { @began.size - 1 }
 pub fn Progress.time_in_step(self) -> Span { @now - @began[@current()] }
 
 // Readings that were taken after `now` have no effect.
-pub fn follow(steps: Steps, start: Minute, log: [Reading], now: Minute) -> Progress {
+pub fn follow(steps: Steps, start: Minute, log: [JudgedReading], now: Minute) -> Progress {
   require start <= now
   proved require in_order(log)
   claim result.now == now and result.began[0] == start and is_history(result, steps, log)
@@ -48,7 +48,7 @@ pub fn temperature(steps: Steps, progress: Progress) -> Temperature {
 }
 
 // Returns none if the step waits for a reading that isn't in the log.
-fn end_of(step: Step, began: Minute, log: [Reading]) -> Int? {
+fn end_of(step: Step, began: Minute, log: [JudgedReading]) -> Int? {
   proved require in_order(log)
   claim if result is some(end) {
     is_end(step, began, log, end)
@@ -66,14 +66,12 @@ fn end_of(step: Step, began: Minute, log: [Reading]) -> Int? {
   }
 }
 
-fn first_to_meet(condition: Condition, log: [Reading], earliest: Int) -> Size? {
+fn first_to_meet(condition: Condition, log: [JudgedReading], earliest: Int) -> Size? {
   proved require in_order(log)
 
   match condition {
-    :below(limit) =>
-      log.find_where(each => each.time >= earliest and max(each.gravity, each.own_gravity) < limit)
-    :at_most(limit) =>
-      log.find_where(each => each.time >= earliest and max(each.gravity, each.own_gravity) <= limit)
+    :below(limit) => log.find_where(each => each.time >= earliest and each.higher_sg() < limit)
+    :at_most(limit) => log.find_where(each => each.time >= earliest and each.higher_sg() <= limit)
     :stable(rule) => stability.find_stable(log, rule, earliest)
   }
 }
@@ -94,7 +92,7 @@ pub spec fn is_called_for(steps: Steps, progress: Progress, degrees: Temperature
 
 // Each step but the current one ended at its first chance, which is when the next one began. The
 // current one has had no chance yet.
-pub spec fn is_history(progress: Progress, steps: [Step], log: [Reading]) -> Bool {
+pub spec fn is_history(progress: Progress, steps: [Step], log: [JudgedReading]) -> Bool {
   began = progress.began
   current = began.size - 1
   current <= steps.size
@@ -106,14 +104,14 @@ pub spec fn is_history(progress: Progress, steps: [Step], log: [Reading]) -> Boo
     }
 }
 
-pub spec fn is_end(step: Step, began: Int, log: [Reading], end: Int) -> Bool {
+pub spec fn is_end(step: Step, began: Int, log: [JudgedReading], end: Int) -> Bool {
   may_end(step, began, log, end)
     and every time: Int { time >= end or not may_end(step, began, log, time) }
 }
 
 // A step may end once its time is served. If it has a condition, that takes a reading which meets
 // it.
-pub spec fn may_end(step: Step, began: Int, log: [Reading], time: Int) -> Bool {
+pub spec fn may_end(step: Step, began: Int, log: [JudgedReading], time: Int) -> Bool {
   match step.work {
     :ramp(moving) => time >= began + ramp.length(moving, step.temperature)
     :hold(hold) => time >= began + hold.length
@@ -123,10 +121,10 @@ pub spec fn may_end(step: Step, began: Int, log: [Reading], time: Int) -> Bool {
   }
 }
 
-pub spec fn meets(condition: Condition, log: [Reading], at: Int) -> Bool {
+pub spec fn meets(condition: Condition, log: [JudgedReading], at: Int) -> Bool {
   0 <= at < log.size and match condition {
-    :below(limit) => log[at].gravity < limit and log[at].own_gravity < limit
-    :at_most(limit) => log[at].gravity <= limit and log[at].own_gravity <= limit
+    :below(limit) => log[at].judged_sg < limit and log[at].logged_sg < limit
+    :at_most(limit) => log[at].judged_sg <= limit and log[at].logged_sg <= limit
     :stable(rule) => stability.is_stable(log, at, rule)
   }
 }

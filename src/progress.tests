@@ -3,7 +3,7 @@ import ./units { Gravity }
 
 // Starts at hour 10. Each row is an hour and a gravity.
 fn hours_begun(line: Str, rows: [(Int, Gravity)], hour: Int) -> List<Int> {
-  log = rows.map(((at, gravity)) => Reading(at * 60, gravity))
+  log = rows.map(((at, gravity)) => JudgedReading.unsmoothed(at * 60, gravity))
   follow(parse.parse(line).steps, 600, log, hour * 60).began.map(time => time / 60)
 }
 

@@ -7,12 +7,10 @@ import ./units { Gravity }
 const line_breaks = ascii_set("\r\n")
 const cell_ends = ascii_set(",\r\n")
 
-// `own_gravity` is the SG that was logged. So is `gravity`, until smoothing replaces it.
-pub data Reading { time: Minute, gravity: Gravity, own_gravity: Gravity }
+// A gravity as it was logged.
+pub data Reading { time: Minute, gravity: Gravity }
 
-pub fn Reading.new(time: Minute, gravity: Gravity) -> Reading {
-  Reading { time, gravity, own_gravity: gravity }
-}
+pub fn Reading.new(time: Minute, gravity: Gravity) -> Reading { Reading { time, gravity } }
 
 // `first_time` is that of the first row, even if that row has no gravity.
 pub data TankLog { first_time: Minute?, readings: List<Reading> }

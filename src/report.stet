@@ -64,7 +64,7 @@ fn hold_outlook(rest: Hold) -> Text {
 
 // Says how long gravity has been steady, what stops that from being longer, and when a gap would.
 fn steadiness(state: Tank, rule: Stability, local: Zone) -> List<Text> {
-  log = state.smoothed else state.log
+  log = state.judged
   last = log.last() else return []
   first = stability.longest_run(log, log.size - 1, rule).first
   steady = "Readings have been steady for {span_text(last.time - log[first].time)}"
@@ -78,7 +78,7 @@ fn steadiness(state: Tank, rule: Stability, local: Zone) -> List<Text> {
   }
 
   // One more reading may not be enough to give a smoothed SG.
-  (request, wanted) = if state.smoothed is none {
+  (request, wanted) = if state.plan.smoothing is none {
     ("Take a reading", "A reading")
   } else {
     ("A smoothed SG is needed", "A smoothed SG")
@@ -112,8 +112,8 @@ fn last_smoothed(state: Tank) -> Text? {
     return "It has no smoothed SG, which takes {smoothing.fewest_readings} {within}."
   }
 
-  last = state.smoothed?.last() else panic("a full window has a smoothed SG")
-  "Its smoothed SG is {density_text(last.gravity)}, the median of {size} {within}."
+  last = state.judged.last() else panic("a full window has a smoothed SG")
+  "Its smoothed SG is {density_text(last.judged_sg)}, the median of {size} {within}."
 }
 
 fn step_table(state: Tank, local: Zone, shown: Conversion) -> Text {

@@ -51,8 +51,8 @@ pub proof fn later_run_keeps_smoothed_gravities(
   later: Minute,
 ) {
   require now <= later, in_order(log.readings), has_grown_from(log, earlier)
-  claim if Tank.at(now, plan, earlier) returns before and before.smoothed is some(had) {
-    Tank.at(later, plan, log).smoothed is some(has) and had.is_prefix_of(has)
+  claim if Tank.at(now, plan, earlier) returns before {
+    before.judged.is_prefix_of(Tank.at(later, plan, log).judged)
   }
 
   if Tank.at(now, plan, earlier) returns before {
@@ -75,7 +75,7 @@ pub proof fn next_shift_smooths_alike(
       and handed_over.so_far.current() < plan.steps.size
       and Tank.at(later, plan, log) returns original {
     resumed = Tank.at(later, handed_over.remaining(), log)
-    resumed.plan.smoothing == plan.smoothing and resumed.smoothed == original.smoothed
+    resumed.plan.smoothing == plan.smoothing and resumed.judged == original.judged
   }
 }
 

@@ -1,5 +1,6 @@
 // Steadies a floating sensor's readings, by taking the median of each one's window: itself, and
 // those above it that are no more than some length of time older.
+import ./judging { JudgedReading }
 import ./readings { Reading, in_order }
 import ./tally { Tally, count_below }
 import ./units { Gravity, Period }
@@ -7,14 +8,24 @@ import ./units { Gravity, Period }
 // A reading has no smoothed SG unless its window has this many.
 pub const fewest_readings = 3
 
-// Returns each reading that has a smoothed SG, with that as its `gravity`.
-pub fn smooth(log: [Reading], length: Period) -> List<Reading> {
+// Returns what a line's conditions judge. Without `smoothing`, that's every reading as it was
+// logged.
+pub fn readings_to_judge(log: [Reading], smoothing: Period?) -> List<JudgedReading> {
+  proved require in_order(log)
+  claim result == judged(log, smoothing)
+
+  if smoothing is some(length) { return smooth(log, length) }
+  log.map(reading => JudgedReading.unsmoothed(reading.time, reading.gravity))
+}
+
+// Leaves out each reading that has no smoothed SG.
+fn smooth(log: [Reading], length: Period) -> List<JudgedReading> {
   proved require in_order(log)
   claim result == medians(log, length)
   claim never panics
   claim terminates
 
-  var smoothed = List<Reading>(), window = Tally.new(), first = 0
+  var smoothed = List<JudgedReading>(), window = Tally.new(), first = 0
   for last, reading in log {
     // The readings so far are smoothed, and the tally has the window of the latest of them.
     invariant smoothed == medians(log[..last], length)
@@ -32,9 +43,13 @@ pub fn smooth(log: [Reading], length: Period) -> List<Reading> {
     proof window_is_from(log[..last + 1], length, first)
     size = last + 1 - first
     if size >= fewest_readings {
-      gravity = window.at_rank(size / 2)
-      proof only_median(last_window(log[..last + 1], length), gravity)
-      smoothed.push(Reading { time: reading.time, gravity, own_gravity: reading.gravity })
+      middle = window.at_rank(size / 2)
+      proof only_median(last_window(log[..last + 1], length), middle)
+      smoothed.push(JudgedReading {
+        time: reading.time,
+        logged_sg: reading.gravity,
+        judged_sg: middle,
+      })
     }
   }
 
@@ -50,20 +65,21 @@ pub fn last_window_size(log: [Reading], length: Period) -> Size {
 }
 
 // The smoothed SGs, as they would be found by sorting each window afresh.
-pub spec fn medians(log: [Reading], length: Int) -> [Reading] {
+pub spec fn medians(log: [Reading], length: Int) -> [JudgedReading] {
   opaque
 
   require log.size <= Size.max_items()
   claim result.size <= log.size
   claim if in_order(log) {
-    in_order(result) and every smoothed in result { smoothed.time <= log[log.size - 1].time }
+    judging.in_order(result)
+      and every smoothed in result { smoothed.time <= log[log.size - 1].time }
   }
 
   last = log.last() else return []
   window = last_window(log, length)
   earlier = medians(log[..log.size - 1], length)
   if window.size < 3 { return earlier }
-  earlier + [Reading { time: last.time, gravity: median(window), own_gravity: last.gravity }]
+  earlier + [JudgedReading { time: last.time, logged_sg: last.gravity, judged_sg: median(window) }]
 }
 
 pub spec fn last_window(log: [Reading], length: Int) -> [Gravity] {
@@ -124,9 +140,9 @@ pub proof fn comes_from_window(log: [Reading], length: Int, at: Int) {
   claim any row in 0..log.size {
     window = last_window(log[..row + 1], length)
     log[row].time == smoothed.time
-      and log[row].gravity == smoothed.own_gravity
+      and log[row].gravity == smoothed.logged_sg
       and window.size >= 3
-      and smoothed.gravity == median(window)
+      and smoothed.judged_sg == median(window)
   }
 
   if at < medians(log[..log.size - 1], length).size {
@@ -135,13 +151,18 @@ pub proof fn comes_from_window(log: [Reading], length: Int, at: Int) {
 }
 
 // What a line's conditions judge.
-pub spec fn judged(log: [Reading], smoothing: Period?) -> [Reading] {
+pub spec fn judged(log: [Reading], smoothing: Period?) -> [JudgedReading] {
   opaque
 
   require log.size <= Size.max_items()
-  claim result.size <= log.size and if in_order(log) { in_order(result) }
+  claim result.size <= log.size and if in_order(log) { judging.in_order(result) }
 
-  if smoothing is some(length) { medians(log, length) } else { log }
+  if smoothing is some(length) { return medians(log, length) }
+  log.map(reading => JudgedReading {
+    time: reading.time,
+    logged_sg: reading.gravity,
+    judged_sg: reading.gravity,
+  })
 }
 
 // The rows from `known` on only add to what's judged, and add nothing from before `since`.

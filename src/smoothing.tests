@@ -3,7 +3,7 @@ import ./units { Density, Gravity }
 // Each pair is a time in minutes and a gravity. The window is an hour.
 fn hourly(rows: [(Int, Gravity)]) -> List<(Int, Gravity)> {
   log = rows.map(((time, gravity)) => Reading(time, gravity))
-  smooth(log, 60).map(reading => (reading.time, reading.gravity))
+  smooth(log, 60).map(reading => (reading.time, reading.judged_sg))
 }
 
 test "a window needs three readings" {
@@ -43,7 +43,7 @@ test "matches sorting each window, however much of the log has been written" (
   drawn: Length,
 ) {
   length = each(drawn, 5_259_492_000)
-  var log = List<Reading>(), expected = List<Reading>(), time = 0
+  var log = List<Reading>(), expected = List<JudgedReading>(), time = 0
   for (wait, value) in rows {
     time += wait
     gravity: Gravity = match value {
@@ -54,7 +54,7 @@ test "matches sorting each window, however much of the log has been written" (
     log.push(Reading(time, gravity))
     window = log.filter(row => row.time >= time - length).map(row => row.gravity).sorted()
     if window.size >= 3 {
-      expected.push(Reading { time, gravity: window[window.size / 2], own_gravity: gravity })
+      expected.push(JudgedReading { time, logged_sg: gravity, judged_sg: window[window.size / 2] })
     }
 
     expect smooth(log, length) == expected

@@ -1,26 +1,26 @@
 // Decides when gravity has stopped moving.
-import ./readings { Reading, in_order }
+import ./judging { JudgedReading, in_order }
 import ./schedule { Stability }
 import ./units { Density, Gravity }
 
 // The readings from `first` to `last` agree with each other, and have no gap that's too long.
-pub spec fn is_steady(log: [Reading], first: Int, last: Int, rule: Stability) -> Bool {
+pub spec fn is_steady(log: [JudgedReading], first: Int, last: Int, rule: Stability) -> Bool {
   0 <= first <= last < log.size
     and (every at in first..last { log[at + 1].time - log[at].time <= rule.max_gap })
     and every a in first..=last {
-      every b in first..=last { log[a].gravity - log[b].gravity <= rule.tolerance }
+      every b in first..=last { log[a].judged_sg - log[b].judged_sg <= rule.tolerance }
     }
 }
 
 // A reading is stable if it ends a steady run that spans the whole period.
-pub spec fn is_stable(log: [Reading], last: Int, rule: Stability) -> Bool {
+pub spec fn is_stable(log: [JudgedReading], last: Int, rule: Stability) -> Bool {
   any first in 0..=last {
     is_steady(log, first, last, rule) and log[last].time - log[first].time >= rule.period
   }
 }
 
 // Returns the position of the first stable reading that was taken at or after `earliest`.
-pub fn find_stable(log: [Reading], rule: Stability, earliest: Int) -> Size? {
+pub fn find_stable(log: [JudgedReading], rule: Stability, earliest: Int) -> Size? {
   proved require in_order(log)
   claim if result is some(at) {
     at < log.size and log[at].time >= earliest and is_stable(log, at, rule)
@@ -45,7 +45,7 @@ pub fn find_stable(log: [Reading], rule: Stability, earliest: Int) -> Size? {
 
 // Slides the longest run that ends at `pivot` forward, until it spans the period or has left
 // `pivot` behind. So the next search backward either succeeds or covers only new readings.
-fn skip_unstable(log: [Reading], first: Size, pivot: Size, rule: Stability) -> Size {
+fn skip_unstable(log: [JudgedReading], first: Size, pivot: Size, rule: Stability) -> Size {
   require first <= pivot < log.size
   proved require in_order(log)
   proved require is_steady(log, first, pivot, rule) and not is_steady(log, first - 1, pivot, rule)
@@ -85,8 +85,8 @@ fn skip_unstable(log: [Reading], first: Size, pivot: Size, rule: Stability) -> S
 // The lowest and the highest of some readings.
 data Range { lowest: Gravity, highest: Gravity }
 
-fn Range.of(reading: Reading) -> Range {
-  Range { lowest: reading.gravity, highest: reading.gravity }
+fn Range.of(reading: JudgedReading) -> Range {
+  Range { lowest: reading.judged_sg, highest: reading.judged_sg }
 }
 
 fn Range.join(self, other: Range) -> Range {
@@ -95,15 +95,15 @@ fn Range.join(self, other: Range) -> Range {
 
 fn Range.width(self) -> Density { @highest - @lowest }
 
-spec fn is_range(range: Range, log: [Reading], first: Int, last: Int) -> Bool {
+spec fn is_range(range: Range, log: [JudgedReading], first: Int, last: Int) -> Bool {
   0 <= first <= last < log.size
-    and (every at in first..=last { range.lowest <= log[at].gravity <= range.highest })
-    and (any at in first..=last { log[at].gravity == range.lowest })
-    and any at in first..=last { log[at].gravity == range.highest }
+    and (every at in first..=last { range.lowest <= log[at].judged_sg <= range.highest })
+    and (any at in first..=last { log[at].judged_sg == range.lowest })
+    and any at in first..=last { log[at].judged_sg == range.highest }
 }
 
 // Returns the range of each stretch that ends at `last`, shortest first.
-fn ranges_back(log: [Reading], first: Size, last: Size) -> List<Range> {
+fn ranges_back(log: [JudgedReading], first: Size, last: Size) -> List<Range> {
   require first <= last < log.size
   claim result.size == last - first + 1
   claim every back in 0..result.size { is_range(result[back], log, last - back, last) }
@@ -119,23 +119,23 @@ fn ranges_back(log: [Reading], first: Size, last: Size) -> List<Range> {
 // Steady readings, from the position `first` on.
 pub data Run { first: Size, lowest: Gravity, highest: Gravity }
 
-spec fn is_longest_run(run: Run, log: [Reading], last: Int, rule: Stability) -> Bool {
+spec fn is_longest_run(run: Run, log: [JudgedReading], last: Int, rule: Stability) -> Bool {
   is_steady(log, run.first, last, rule)
     and not is_steady(log, run.first - 1, last, rule)
     and run.highest - run.lowest <= rule.tolerance
-    and every at in run.first..=last { run.lowest <= log[at].gravity <= run.highest }
+    and every at in run.first..=last { run.lowest <= log[at].judged_sg <= run.highest }
 }
 
 // Returns the longest steady run that ends at the position `last`.
-pub fn longest_run(log: [Reading], last: Size, rule: Stability) -> Run {
+pub fn longest_run(log: [JudgedReading], last: Size, rule: Stability) -> Run {
   require last < log.size
   claim is_longest_run(result, log, last, rule)
 
-  var run = Run { first: last, lowest: log[last].gravity, highest: log[last].gravity }
+  var run = Run { first: last, lowest: log[last].judged_sg, highest: log[last].judged_sg }
   while run.first > 0 {
     earlier = log[run.first - 1]
-    lowest = min(run.lowest, earlier.gravity)
-    highest = max(run.highest, earlier.gravity)
+    lowest = min(run.lowest, earlier.judged_sg)
+    highest = max(run.highest, earlier.judged_sg)
     if log[run.first].time - earlier.time > rule.max_gap { break }
     if highest - lowest > rule.tolerance { break }
     run = Run { first: run.first - 1, lowest, highest }

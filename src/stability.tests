@@ -2,7 +2,8 @@ const two_days = Stability { period: 48 * 60, max_gap: 24 * 60 }
 
 // Each pair is a time in minutes and a gravity.
 fn first_stable(rows: [(Int, Gravity)], earliest: Int = 0) -> Size? {
-  find_stable(rows.map(((time, gravity)) => Reading(time, gravity)), two_days, earliest)
+  log = rows.map(((time, gravity)) => JudgedReading.unsmoothed(time, gravity))
+  find_stable(log, two_days, earliest)
 }
 
 test "three daily readings that agree are stable" {

@@ -3,6 +3,7 @@ import zone { Zone }
 import ./conversion { Conversion, are_alike }
 import ./forward
 import ./handover
+import ./judging { JudgedReading }
 import ./parse
 import ./progress { Progress, is_history }
 import ./readings { Reading, TankLog, in_order }
@@ -13,18 +14,18 @@ import ./units { Scale }
 import ./write
 
 // `log` has only the readings that had been taken by `so_far.now`. The rest are just counted.
-// `smoothed` has the smoothed SGs of `log`, if the plan asks for them.
+// `judged` is what the plan's conditions see of `log`.
 pub data Tank {
   plan: Schedule,
   log: List<Reading>,
-  smoothed: List<Reading>?,
+  judged: List<JudgedReading>,
   so_far: Progress,
   later_readings: Size,
 }
 
 pub type NotStarted = no_start | starts_at(Minute)
 
-pub fn Tank.at(now: Minute, take plan: Schedule, log: TankLog) -> Tank {
+pub fn Tank.at(now: Minute, take plan: Schedule, take log: TankLog) -> Tank {
   proved require in_order(log.readings)
 
   // It starts when the line says, or else at the log's first row, and is only refused if that
@@ -40,11 +41,7 @@ pub fn Tank.at(now: Minute, take plan: Schedule, log: TankLog) -> Tank {
 
   claim if succeeds { result.plan == old plan and result.so_far.now == now }
   claim if succeeds { has_readings_so_far(result, log.readings) }
-
-  claim if succeeds { (result.smoothed is none) == (plan.smoothing is none) }
-  claim if succeeds {
-    (result.smoothed else result.log) == judged(result.log, plan.smoothing)
-  }
+  claim if succeeds { result.judged == judged(result.log, plan.smoothing) }
 
   // Leaving out the later readings makes no difference to the steps.
   claim if succeeds {
@@ -54,18 +51,17 @@ pub fn Tank.at(now: Minute, take plan: Schedule, log: TankLog) -> Tank {
   start = plan.start else log.first_time else fail NotStarted.no_start
   if start > now { fail NotStarted.starts_at(start) }
 
+  spec all = log.readings
   taken = log.readings.partition_point(reading => reading.time <= now)
-  known = log.readings[..taken]
-  smoothed = plan.smoothing.map(length => smoothing.smooth(known, length))
-  so_far = progress.follow(plan.steps, start, smoothed else known, now)
-  proof smoothing.judged_only_grows(log.readings, plan.smoothing, taken, now + 1)
-  proof forward.history_stays(
-    so_far,
-    plan.steps,
-    judged(log.readings, plan.smoothing),
-    judged(known, plan.smoothing).size,
-  )
-  Tank { plan, log: known, smoothed, so_far, later_readings: log.readings.size - taken }
+  later_readings = log.readings.size - taken
+  var known = log.readings
+  known.truncate(taken)
+
+  to_judge = smoothing.readings_to_judge(known, plan.smoothing)
+  so_far = progress.follow(plan.steps, start, to_judge, now)
+  proof smoothing.judged_only_grows(all, plan.smoothing, taken, now + 1)
+  proof forward.history_stays(so_far, plan.steps, judged(all, plan.smoothing), to_judge.size)
+  Tank { plan, log: known, judged: to_judge, so_far, later_readings }
 }
 
 // It says when it starts, so the next shift can follow it through the same log. A finished schedule
