@@ -10,7 +10,7 @@ import ./parse
 import ./readings
 import ./report
 import ./schedule { Schedule }
-import ./tank { Tank }
+import ./tank { RemainingLine, Tank }
 import ./times { Minute }
 import ./units { Scale }
 
@@ -60,21 +60,26 @@ fn run(options: Options, local: Zone) -> Answer {
     :explain(line) => Answer { output: explain.explain(read_line(line, local), local, wanted) }
     :follow(line, log, when) => {
       state = read_tank(line, log, when, local)
-      Answer { output: report.report(state, local, wanted), note: scale_note(state, wanted) }
+      remaining = state.remaining_line(local, wanted)
+      Answer {
+        output: report.report(state, remaining, local, wanted),
+        note: scale_note(remaining, wanted),
+      }
     }
     :remaining(line, log, when) => {
       state = read_tank(line, log, when, local)
-      Answer { output: "{state.remaining_line(local, wanted)}\n", note: scale_note(state, wanted) }
+      remaining = state.remaining_line(local, wanted)
+      Answer { output: "{remaining.text}\n", note: scale_note(remaining, wanted) }
     }
   }
 }
 
 // Says so if the remaining line isn't in the scale that was asked for.
-fn scale_note(state: Tank, wanted: Scale?) -> Text? {
+fn scale_note(remaining: RemainingLine, wanted: Scale?) -> Text? {
   scale = try wanted
-  if state.remaining_in(scale).scale == scale { return none }
+  if remaining.scale == scale { return none }
 
-  kept = "the remaining line stays in {state.plan.scale.letter}"
+  kept = "the remaining line stays in {remaining.scale.letter}"
   reason = "it wouldn't be the same schedule in {scale.letter}"
   "{kept}, since {reason}. Follow it with --scale {scale.letter}"
 }

@@ -9,11 +9,11 @@ import ./ramp
 import ./schedule { Hold, Ramp, Stability, Step }
 import ./smoothing
 import ./stability
-import ./tank { Tank }
+import ./tank { RemainingLine, Tank }
 import ./times
 import ./units { Scale, Temperature, density_text, span_text }
 
-pub fn report(state: Tank, local: Zone, wanted: Scale? = none) -> Text {
+pub fn report(state: Tank, remaining: RemainingLine, local: Zone, wanted: Scale?) -> Text {
   shown = Conversion(state.plan, wanted)
   var status = [headline(state, local, shown)] + outlook(state, local, shown)
   status.push(last_reading(state, local))
@@ -22,8 +22,7 @@ pub fn report(state: Tank, local: Zone, wanted: Scale? = none) -> Text {
     status.push("Left out: {state.later_readings.with_noun("later reading", "later readings")}.")
   }
 
-  remaining = "Remaining:\n{state.remaining_line(local, wanted)}\n"
-  "{status.join("\n")}\n\n{step_table(state, local, shown)}\n{remaining}"
+  "{status.join("\n")}\n\n{step_table(state, local, shown)}\nRemaining:\n{remaining.text}\n"
 }
 
 fn headline(state: Tank, local: Zone, shown: Conversion) -> Text {

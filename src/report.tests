@@ -3,11 +3,17 @@ import ./readings
 
 const rows = "time,sg\n2027-01-01 08:00,1.012\n2027-01-02 09:00,1.011\n2027-01-03 08:00,1.010\n"
 
+// Returns all that `follow` prints, in UTC.
+pub fn report_in(state: Tank, wanted: Scale?) -> Text {
+  utc = Zone.new_utc()
+  report(state, state.remaining_line(utc, wanted), utc, wanted)
+}
+
 // Returns the paragraph above the table.
 fn status(line: Str, at: Str, log: Str = rows, wanted: Scale? = none) -> Text {
   utc = Zone.new_utc()
   state = Tank.at(times.read(at, utc), parse.parse(line), readings.read_log(log, utc))
-  report(state, utc, wanted).cut_text("\n\n").0
+  report_in(state, wanted).cut_text("\n\n").0
 }
 
 test "a timed hold, before the first reading" {

@@ -47,3 +47,8 @@ pub fn Schedule.is_drop(self, index: Size) -> Bool {
     and step.work == :hold(Hold {})
     and step.temperature < @steps[index - 1].final_temperature()
 }
+
+// Returns whether a step begins at the temperature that the one before it ended at.
+pub fn Schedule.keeps_temperature(self, index: Size) -> Bool {
+  index > 0 and @steps[index].temperature == @steps[index - 1].final_temperature()
+}

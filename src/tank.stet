@@ -78,7 +78,7 @@ pub fn Tank.remaining(self) -> Schedule {
 }
 
 // The remaining schedule stays in the tag's scale if it can't be put in the one that's `wanted`.
-pub fn Tank.remaining_in(self, wanted: Scale?) -> Schedule {
+fn Tank.remaining_in(self, wanted: Scale?) -> Schedule {
   claim if wanted is none or wanted == @plan.scale { result == @remaining() }
   claim result == Schedule { ..@remaining(), scale: result.scale, steps: result.steps }
   claim are_alike(
@@ -91,17 +91,20 @@ pub fn Tank.remaining_in(self, wanted: Scale?) -> Schedule {
   conversion.in_scale(rest, wanted else rest.scale) else rest
 }
 
+// `scale` is the one that `text` is in, which may not be the one that was asked for.
+pub data RemainingLine { text: Text, scale: Scale }
+
 // The proofs are about the remaining schedule, but the next shift only gets this line. So it's read
 // back, and a bug in writing or parsing stops the program before a wrong line is handed over.
-pub fn Tank.remaining_line(self, local: Zone, wanted: Scale? = none) -> Text {
-  claim parse.parse(result, local) == @remaining_in(wanted)
+pub fn Tank.remaining_line(self, local: Zone, wanted: Scale? = none) -> RemainingLine {
+  claim parse.parse(result.text, local) == @remaining_in(wanted)
+  claim result.scale == @remaining_in(wanted).scale
 
-  // The words go by the tag's own numbers, so a drop that's rounded away is still called a drop.
   rest = @remaining_in(wanted)
-  line = write.line(@remaining(), local, rest.scale)
-  read_back = parse.parse(line, local) catch _ { panic("the remaining line can't be read back") }
+  text = write.line(rest, @remaining(), local)
+  read_back = parse.parse(text, local) catch _ { panic("the remaining line can't be read back") }
   if read_back != rest { panic("the remaining line reads back as another schedule") }
-  line
+  RemainingLine { text, scale: rest.scale }
 }
 
 // The tank has every reading up to its minute, in order, and has counted the others.

@@ -170,8 +170,8 @@ test "matches the model, with the first tag and with a new one every minute" (
     expect progress.temperature(plan.steps, state.so_far).units == brewer.degrees * 100
 
     handed_over =
-      Tank.at(start + minute, parse.parse(handed_over, local), log).remaining_line(local)
-    expect handed_over == state.remaining_line(local)
+      Tank.at(start + minute, parse.parse(handed_over, local), log).remaining_line(local).text
+    expect handed_over == state.remaining_line(local).text
     expect handed_over.starts_with("from {cellar.clock(minute - lead)}")
     is_finished = brewer.began.size - 2 == orders.size
     expect handed_over.contains("; smooth ") == (window is not none and not is_finished)

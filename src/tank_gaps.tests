@@ -42,7 +42,7 @@ test "the next shift allows just the gaps that the tag allowed" (drawn: Gap, han
   code = if gap is some(minutes) { " gap {minutes}m" } else { "" }
   tag = "from 1970-01-01 00:00; 18C {each(stable_forms)}{code}; drop 2"
   no_rows = TankLog { first_time: none, readings: [] }
-  handed_over = Tank.at(handover, parse.parse(tag), no_rows).remaining_line(Zone.new_utc())
+  handed_over = Tank.at(handover, parse.parse(tag), no_rows).remaining_line(Zone.new_utc()).text
 
   allowed = gap else (36 * 60)
   expect handed_over.contains("gap") == (allowed != 36 * 60)

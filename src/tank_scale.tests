@@ -3,7 +3,7 @@ import zone { Zone }
 import ./parse
 import ./progress
 import ./readings { TankLog }
-import ./report
+import ./report { report_in }
 import ./tank { Orders, Rows, Several, Tank, csv_for, last_minute, tag_for }
 import ./times
 import ./units { Degrees, Scale, degrees_text }
@@ -69,15 +69,14 @@ test "the next shift does what --scale showed, and gets a converted line wheneve
 
   tag = recipe.tag(own)
   utc = Zone.new_utc()
-  expect at_minute(tag, 0).remaining_line(utc, other)
+  expect at_minute(tag, 0).remaining_line(utc, other).text
     == if rounded.minutes() == shown { rounded.tag(other) } else { tag }
 
   for handover, (done_before, target) in shown {
     state = at_minute(tag, handover)
-    expect report.report(state, utc, other)
-      .contains("should be at {degrees(target)}{other.letter}.")
+    expect report_in(state, other).contains("should be at {degrees(target)}{other.letter}.")
 
-    line = state.remaining_line(utc, other)
+    line = state.remaining_line(utc, other).text
     for minute in handover..shown.size {
       next = at_minute(line, minute)
       called_for = progress.temperature(next.plan.steps, next.so_far).units
@@ -110,8 +109,8 @@ test "follow says the same in the other scale, but for the temperatures" (
   log = readings.read_log(csv, utc)
   for minute in 0..=last_minute by 3 {
     state = Tank.at(minute, plan, log)
-    answer = report.report(state, utc, other)
-    expect without_degrees(answer) == without_degrees(report.report(state, utc))
+    answer = report_in(state, other)
+    expect without_degrees(answer) == without_degrees(report_in(state, none))
     expect not answer.cut_text("Remaining:").0.contains(letter)
   }
 }

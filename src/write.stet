@@ -1,34 +1,33 @@
 // Writes a schedule as a line for a tag, leaving out what the parser would fill in.
 import zone { Zone }
-import ./conversion { Conversion }
 import ./schedule { Condition, Hold, Ramp, Schedule, Stability }
 import ./times
-import ./units { Scale, Temperature, degrees_text, density_text, span_text }
+import ./units { Temperature, degrees_text, density_text, span_text }
 
-pub fn line(plan: Schedule, local: Zone, wanted: Scale? = none) -> Text {
-  shown = Conversion(plan, wanted)
+// The numbers are `plan`'s, and the words go by `original`, which is `plan` before any conversion.
+// So a drop that's rounded away is still called a drop.
+pub fn line(plan: Schedule, original: Schedule, local: Zone) -> Text {
+  require original.steps.size == plan.steps.size
+
   var parts = List<Text>()
   if plan.start is some(start) { parts.push("from {times.text(start, local)}") }
   if plan.smoothing is some(length) { parts.push("smooth {span_text(length)}") }
-  for index in 0..plan.steps.size { parts.push(step_code(plan, index, shown)) }
+  for index in 0..plan.steps.size { parts.push(step_code(plan, original, index)) }
   parts.join("; ")
 }
 
-fn step_code(plan: Schedule, index: Size, shown: Conversion) -> Text {
+fn step_code(plan: Schedule, original: Schedule, index: Size) -> Text {
   step = plan.steps[index]
-  if plan.is_drop(index) {
-    return "drop to {degrees_text(shown.temperature(step.temperature))}"
-  }
+  if original.is_drop(index) { return "drop to {degrees_text(step.temperature)}" }
 
-  setting = shown.show(step.temperature)
+  setting = plan.scale.show(step.temperature)
   work = match step.work {
     :hold(hold) if hold == Hold {} => return setting
     :hold(hold) => hold_code(hold)
-    :ramp(ramp) => ramp_code(ramp, step.temperature, shown)
+    :ramp(ramp) => ramp_code(ramp, step.temperature)
   }
 
-  is_unchanged = index > 0 and plan.steps[index - 1].final_temperature() == step.temperature
-  if is_unchanged { work } else { "{setting} {work}" }
+  if original.keeps_temperature(index) { work } else { "{setting} {work}" }
 }
 
 fn hold_code(hold: Hold) -> Text {
@@ -58,10 +57,10 @@ fn stability_code(rule: Stability) -> Text {
   code
 }
 
-fn ramp_code(ramp: Ramp, from: Temperature, shown: Conversion) -> Text {
+fn ramp_code(ramp: Ramp, from: Temperature) -> Text {
   sign = if ramp.target > from { "+" } else { "-" }
-  pace = "{sign}{degrees_text(shown.increment(ramp.increment))}/{span_text(ramp.interval)}"
-  code = "{pace} to {degrees_text(shown.temperature(ramp.target))}"
+  pace = "{sign}{degrees_text(ramp.increment)}/{span_text(ramp.interval)}"
+  code = "{pace} to {degrees_text(ramp.target)}"
   if ramp.first_wait == ramp.interval {
     code
   } else {
