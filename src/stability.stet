@@ -117,13 +117,12 @@ fn ranges_back(log: [JudgedReading], first: Size, last: Size) -> List<Range> {
 }
 
 // Steady readings, from the position `first` on.
-pub data Run { first: Size, lowest: Gravity, highest: Gravity }
+pub type Run { pub first: Size, range: Range }
 
 spec fn is_longest_run(run: Run, log: [JudgedReading], last: Int, rule: Stability) -> Bool {
   is_steady(log, run.first, last, rule)
     and not is_steady(log, run.first - 1, last, rule)
-    and run.highest - run.lowest <= rule.tolerance
-    and every at in run.first..=last { run.lowest <= log[at].judged_sg <= run.highest }
+    and is_range(run.range, log, run.first, last)
 }
 
 // Returns the longest steady run that ends at the position `last`.
@@ -131,14 +130,13 @@ pub fn longest_run(log: [JudgedReading], last: Size, rule: Stability) -> Run {
   require last < log.size
   claim is_longest_run(result, log, last, rule)
 
-  var run = Run { first: last, lowest: log[last].judged_sg, highest: log[last].judged_sg }
+  var run = Run { first: last, range: Range.of(log[last]) }
   while run.first > 0 {
     earlier = log[run.first - 1]
-    lowest = min(run.lowest, earlier.judged_sg)
-    highest = max(run.highest, earlier.judged_sg)
+    range = run.range.join(Range.of(earlier))
     if log[run.first].time - earlier.time > rule.max_gap { break }
-    if highest - lowest > rule.tolerance { break }
-    run = Run { first: run.first - 1, lowest, highest }
+    if range.width() > rule.tolerance { break }
+    run = Run { first: run.first - 1, range }
   }
 
   run
