@@ -2,7 +2,7 @@
 import zone { Zone }
 import ./conversion { Conversion }
 import ./ramp
-import ./schedule { Condition, Hold, Ramp, Schedule }
+import ./schedule { Condition, Hold, Ramp, Schedule, set_only }
 import ./times
 import ./units { Scale, Temperature, density_text, span_text }
 
@@ -21,11 +21,12 @@ pub fn explain(plan: Schedule, local: Zone, wanted: Scale?) -> Text {
 pub fn step_text(plan: Schedule, index: Size, shown: Conversion) -> Text {
   step = plan.steps[index]
   temperature = shown.show(step.temperature)
+  if plan.is_drop(index) { return "Drop to {temperature}." }
+  if step.work == set_only { return "Set {temperature}." }
+
   match step.work {
     :ramp(moving) => ramp_text(moving, step.temperature, shown)
-    :hold(hold) if hold != Hold {} => "Hold {temperature} {hold_text(hold)}."
-    :hold(_) if plan.is_drop(index) => "Drop to {temperature}."
-    :hold(_) => "Set {temperature}."
+    :hold(hold) => "Hold {temperature} {hold_text(hold)}."
   }
 }
 

@@ -2,12 +2,12 @@
 import ./conversion { Conversion, are_alike }
 import ./forward
 import ./handover { remaining, rest_of }
+import ./judging { JudgedReading, in_order }
 import ./progress { Progress, is_end, is_history, may_end, temperature }
 import ./ramp
-import ./judging { JudgedReading, in_order }
 import ./schedule { Ramp, Step, Steps }
 import ./times { Minute }
-import ./units { Span, Temperature }
+import ./units { Span, Temperature, longest_span }
 
 // The tank is handed over at `so_far`, when the log is `log[..known]`. At any later time, the
 // remaining schedule calls for the same temperature as the original, and each step after the
@@ -91,7 +91,7 @@ proof fn ends_alike(step: Step, began: Minute, log: [JudgedReading], known: Size
 }
 
 proof fn ramp_resumes(moving: Ramp, from: Temperature, elapsed: Span, more: Span) {
-  require elapsed < ramp.length(moving, from), elapsed + more <= 5_259_492_000
+  require elapsed < ramp.length(moving, from), elapsed + more <= longest_span
 
   spec reached = ramp.temperature_after(moving, from, elapsed)
   spec rest = Ramp { ..moving, first_wait: ramp.wait_for_next_move(moving, elapsed) }
@@ -103,7 +103,7 @@ proof fn ramp_resumes(moving: Ramp, from: Temperature, elapsed: Span, more: Span
 }
 
 proof fn moves_add_up(moving: Ramp, elapsed: Span, more: Span) {
-  require elapsed + more <= 5_259_492_000
+  require elapsed + more <= longest_span
 
   spec rest = Ramp { ..moving, first_wait: ramp.wait_for_next_move(moving, elapsed) }
   claim ramp.moves_due(moving, elapsed) + ramp.moves_due(rest, more)

@@ -1,14 +1,14 @@
 // The work that remains, as a schedule that starts now.
 import ./progress { Progress }
 import ./ramp
-import ./schedule { Hold, Ramp, Step, Steps }
+import ./schedule { Hold, Ramp, Step, Steps, set_only }
 import ./units { Span }
 
 // A finished schedule leaves only its last temperature to keep.
 pub fn remaining(steps: Steps, so_far: Progress) -> Steps {
   current = so_far.current()
   if current >= steps.size {
-    return [Step { temperature: progress.temperature(steps, so_far), work: :hold(Hold {}) }]
+    return [Step { temperature: progress.temperature(steps, so_far), work: set_only }]
   }
 
   [rest_of(steps[current], so_far.time_in_step())] + steps[current + 1..]

@@ -1,7 +1,7 @@
 // Reads the line on a tag. README.md has the grammar.
 import scan { ParseError, Scanner }
 import zone { Zone }
-import ./schedule { Condition, Hold, Ramp, Schedule, Stability, Step, Work }
+import ./schedule { Condition, Hold, Ramp, Schedule, Stability, Step, Work, set_only }
 import ./times { Minute }
 import ./units { Gravity, Increment, Period, Scale, Span, Temperature, Tolerance }
 
@@ -80,7 +80,7 @@ fn Parser.step(edit self, previous: Temperature?) -> Step {
     fail @scanner.error("expected a step, such as 18C, hold 48h, +1/12h to 21 or drop 2")
   }
 
-  Step { temperature, work: :hold(Hold {}) }
+  Step { temperature, work: set_only }
 }
 
 // Reads the `18C` or `drop 2` that may begin a step.

@@ -9,7 +9,7 @@ test "the spec's tag" {
     Step { temperature: 18, work: :hold(Hold { until: :below(1.020) }) },
     Step { temperature: 18, work: :ramp(rise) },
     Step { temperature: 21, work: :hold(settle) },
-    Step { temperature: 2, work: :hold(Hold {}) },
+    Step { temperature: 2, work: :hold(Hold { length: 0, until: none }) },
   ]
 }
 

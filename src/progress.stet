@@ -1,6 +1,6 @@
 // Follows a schedule through a log.
-import ./ramp
 import ./judging { JudgedReading, in_order }
+import ./ramp
 import ./schedule { Condition, Step, Steps }
 import ./stability
 import ./times { Minute }

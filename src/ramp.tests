@@ -1,3 +1,5 @@
+import ./units { longest_span }
+
 const rise = Ramp { increment: 1, interval: 720, first_wait: 720, target: 21 }
 
 test "a ramp moves on the minute that each interval ends" {
@@ -8,7 +10,7 @@ test "a ramp moves on the minute that each interval ends" {
 
 expect length(rise, 18) == 2160
 expect temperature_after(rise, 18, 2160) == 21
-expect temperature_after(rise, 18, 5_259_492_000) == 21
+expect temperature_after(rise, 18, longest_span) == 21
 
 test "a falling ramp's last move stops at the target" {
   fall = Ramp { increment: 2, interval: 60, first_wait: 5, target: -0.5 }

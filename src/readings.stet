@@ -72,12 +72,12 @@ fn read_heading(edit rows: csv.Reader) -> Heading {
   }
 }
 
-fn find_column(names: [Text], wanted: Str, line: Int) -> Size {
-  if names.count(name => name == wanted) > 1 {
-    fail BadLog { line, message: "two columns have the name {wanted}" }
+fn find_column(names: [Text], name: Str, line: Int) -> Size {
+  if names.count(each => each == name) > 1 {
+    fail BadLog { line, message: "two columns have the name {name}" }
   }
 
-  names.find(wanted)
+  names.find(name)
     else fail BadLog { line, message: "expected a heading with the columns time and sg" }
 }
 

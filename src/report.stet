@@ -77,7 +77,7 @@ fn steadiness(state: Tank, rule: Stability, local: Zone) -> List<Text> {
   }
 
   // One more reading may not be enough to give a smoothed SG.
-  (request, wanted) = if state.plan.smoothing is none {
+  (request, awaited) = if state.plan.smoothing is none {
     ("Take a reading", "A reading")
   } else {
     ("A smoothed SG is needed", "A smoothed SG")
@@ -87,7 +87,7 @@ fn steadiness(state: Tank, rule: Stability, local: Zone) -> List<Text> {
   if due_in >= 0 {
     lines.push("{request} within {span_text(due_in)}, or the count begins again.")
   } else {
-    lines.push("{wanted} is {span_text(-due_in)} overdue, so the count will begin again.")
+    lines.push("{awaited} is {span_text(-due_in)} overdue, so the count will begin again.")
   }
 
   lines

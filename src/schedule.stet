@@ -11,7 +11,6 @@ pub type Steps = List<Step> where it.size > 0
 // Every step has the temperature that it begins at, even if the tag leaves that to the step before.
 pub data Step { temperature: Temperature, work: Work }
 
-// A step that only sets the temperature is a hold of no length.
 pub type Work = hold(Hold) | ramp(Ramp)
 
 // A hold serves its `length` first, and then waits for a reading that meets its condition.
@@ -33,6 +32,9 @@ pub data Stability {
 // A ramp first moves after `first_wait`, which is `interval` unless it was handed over partway.
 pub data Ramp { increment: Increment, interval: Period, first_wait: Period, target: Temperature }
 
+// A step that only sets the temperature is a hold with no length and no condition.
+pub const set_only: Work = :hold(Hold {})
+
 pub fn Step.final_temperature(self) -> Temperature {
   match @work {
     :hold(_) => @temperature
@@ -43,9 +45,7 @@ pub fn Step.final_temperature(self) -> Temperature {
 // Returns whether a step does nothing but lower the temperature.
 pub fn Schedule.is_drop(self, index: Size) -> Bool {
   step = @steps[index]
-  index > 0
-    and step.work == :hold(Hold {})
-    and step.temperature < @steps[index - 1].final_temperature()
+  index > 0 and step.work == set_only and step.temperature < @steps[index - 1].final_temperature()
 }
 
 // Returns whether a step begins at the temperature that the one before it ended at.

@@ -1,4 +1,4 @@
-import ./units { Density, Gravity }
+import ./units { Density, Gravity, longest_span }
 
 // Each pair is a time in minutes and a gravity. The window is an hour.
 fn hourly(rows: [(Int, Gravity)]) -> List<(Int, Gravity)> {
@@ -42,7 +42,7 @@ test "matches sorting each window, however much of the log has been written" (
   rows: List<(Wait, Value)>,
   drawn: Length,
 ) {
-  length = each(drawn, 5_259_492_000)
+  length = each(drawn, longest_span)
   var log = List<Reading>(), expected = List<JudgedReading>(), time = 0
   for (wait, value) in rows {
     time += wait

@@ -20,8 +20,11 @@ pub type Gravity = Density where 0.8 <= it <= 1.5
 // How far apart two gravities may be, and still count as the same.
 pub type Tolerance = Density where 0 <= it <= 0.1
 
-// A length of time in minutes, of up to 10,000 years.
-pub type Span = Int where 0 <= it <= 5_259_492_000
+// This is 10,000 years, which is more than lies between any two times that can be written.
+pub const longest_span = 5_259_492_000
+
+// A length of time in minutes.
+pub type Span = Int where 0 <= it <= longest_span
 pub type Period = Span where it > 0
 
 const minutes_per_day = 24 * 60

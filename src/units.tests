@@ -21,6 +21,7 @@ test "a fraction of a unit is read just when it comes to whole minutes" (units: 
   }
 }
 
+expect read_span("3652425d") == longest_span
 expect read_span("90000000000000d") is none
 expect read_span("90000000000000000d") is none
 

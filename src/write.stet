@@ -1,6 +1,6 @@
 // Writes a schedule as a line for a tag, leaving out what the parser would fill in.
 import zone { Zone }
-import ./schedule { Condition, Hold, Ramp, Schedule, Stability }
+import ./schedule { Condition, Hold, Ramp, Schedule, Stability, set_only }
 import ./times
 import ./units { Temperature, degrees_text, density_text, span_text }
 
@@ -21,8 +21,9 @@ fn step_code(plan: Schedule, original: Schedule, index: Size) -> Text {
   if original.is_drop(index) { return "drop to {degrees_text(step.temperature)}" }
 
   setting = plan.scale.show(step.temperature)
+  if step.work == set_only { return setting }
+
   work = match step.work {
-    :hold(hold) if hold == Hold {} => return setting
     :hold(hold) => hold_code(hold)
     :ramp(ramp) => ramp_code(ramp, step.temperature)
   }
