@@ -23,7 +23,8 @@
 12. No row of an accepted log is hidden inside a quoted cell, even one of the heading's. A row is
     known by its date and time, so one whose time is mistyped too passes for part of a note. That
     time has a form that the `time` column takes, whatever its year. It stands alone in a cell of
-    several lines, with a comma, a CR, an LF or the cell's own quote on each side, apart from spaces.
+    several lines, with a comma, a CR, an LF or the cell's own quote on each side, apart from
+    spaces.
 
 ## Other rules
 These are the rules that a user would notice, and that neither SPEC.md nor README.md gives.
@@ -52,8 +53,8 @@ These are the rules that a user would notice, and that neither SPEC.md nor READM
   up to two decimals. Years are 1970 to 9998, and a length of time is whole minutes, up to 10,000
   years. Seconds are dropped from times.
 - The program writes a time with no offset from UTC, except in two cases. One that the clocks show
-  twice has its offset. And where a zone's offset isn't whole minutes, or is a day or more, times are
-  written in UTC, with a `Z`.
+  twice has its offset. And where a zone's offset isn't whole minutes, or is a day or more, times
+  are written in UTC, with a `Z`.
 
 ### Following a tank
 - Only a reading taken at or after the end of a step's timed part can end it. Earlier ones still
@@ -61,8 +62,6 @@ These are the rules that a user would notice, and that neither SPEC.md nor READM
 - A reading's stability is judged from its own row and those above it, but any reading in the minute
   that a step began can end that step. So if a stable 1.021 and then 1.015 share a minute,
   `until SG<1.020; until stable 48h` ends both steps.
-- Without `smooth`, a wrong low reading ends an `SG<` step until it's taken out of the log.
-- The tank's measured temperature is ignored. A step doesn't wait for the tank to get there.
 - Each row with an `sg` counts toward a window, even if it shares its minute with another, so three
   rows in one minute give a smoothed SG.
 - In a smoothed line, `follow`'s lines on steadiness go by the smoothed SGs, and are left out until
