@@ -111,11 +111,11 @@ pub proof fn next_shift_agrees(
   if Tank.at(now, plan, earlier) returns handed_over {
     original = Tank.at(later, plan, log).so_far
     resumed = Tank.at(later, handed_over.remaining(), log).so_far
+
+    // Each of the three runs is a history of the same judged readings, as far as it knew them.
     prove progress.is_history(handed_over.so_far, plan.steps, all[..known])
     prove progress.is_history(original, plan.steps, all)
-    prove progress.is_history(resumed, handed_over.remaining().steps, all) by {
-      cases handed_over.so_far.current() < plan.steps.size
-    }
+    prove progress.is_history(resumed, handed_over.remaining().steps, all)
 
     faithful.handover_changes_nothing(plan.steps, all, known, handed_over.so_far, original, resumed)
   }
