@@ -158,6 +158,56 @@ test "a short reading counts if a line break, a row or a cell comes after it" wi
   })
 }
 
+test "a log may end in an empty row that has an invisible space" with scenarios {
+  command = "remaining '18C until SG<1.020; drop 2' - --at '2027-01-03 08:00'"
+  above = "time,sg\n2027-01-01 08:00,1.050\n"
+  with_tool(() => {
+    expect run_command(command, input: "{above},\u{a0}")
+      == prints("from 2027-01-03 08:00; 18C until SG<1.020; drop to 2")
+    expect run_command(command, input: "{above}2027-01-02 08:00,1.01\n,\u{feff}")
+      == prints("from 2027-01-03 08:00; 2C")
+  })
+}
+
+test "follow skips a last, empty row whose invisible space is quoted" with scenarios {
+  command = "follow '18C until SG<1.020; drop 2' - --at '2027-01-03 08:00'"
+  log = "time,note,sg\r\n2027-01-01 08:00,pitched,1.050\r\n2027-01-02 08:00,,1.018\r\n"
+    + ",,\"\u{2003}\""
+  expected = """
+    At 2027-01-03 08:00: finished. The tank should be at 2C.
+    The last reading was SG 1.018, at 2027-01-02 08:00 (24h ago).
+
+    Step  State  Began             Plan
+    1     done   2027-01-01 08:00  Hold 18C until SG is below 1.020.
+    2     done   2027-01-02 08:00  Drop to 2C.
+
+    Remaining:
+    from 2027-01-03 08:00; 2C
+    """
+  with_tool(() => { expect run_command(command, input: log) == prints(expected) })
+}
+
+test "an invisible space neither hides a refusal nor changes it" with scenarios {
+  (rows, message) = each(
+    (
+      ",\u{a0}",
+      "the log has no rows, so begin the line with its start, as in 'from 2027-01-03 08:00; ...'",
+    ),
+    (
+      "2027-01-01 08:00,1.050\n,\u{a0}\n2027-01-02 08:00,1.01",
+      "line 4 of the log: this reading may be unfinished. A line break after it will make it count",
+    ),
+    (
+      "2027-01-01 08:00,1.050\n2027-01-02 08:00,\u{a0}",
+      "line 3 of the log: expected a gravity from 0.800 to 1.500, with at most six decimals",
+    ),
+  )
+  command = "remaining '18C until SG<1.020; drop 2' - --at '2027-01-03 08:00'"
+  with_tool(() => {
+    expect run_command(command, input: "time,sg\n{rows}") == refuses(message)
+  })
+}
+
 test "a decimal comma isn't read as 1.000" with scenarios {
   log = """
     time,sg,note
