@@ -223,3 +223,66 @@ test "a missing line break only matters straight after a gravity of under three 
 
 expect read_utc("time,sg") == read_utc("time,sg\n")
 expect read_utc("time,sg\n1970-01-01 01:00,1.0\n,").readings.size == 1
+
+// Every character that a cell of an empty row may hold. Only a quoted one can have a CR or an LF.
+const spaces = " \t\r\n\u{b}\u{c}\u{85}\u{a0}\u{1680}\u{2000}\u{2001}\u{2002}\u{2003}\u{2004}"
+  + "\u{2005}\u{2006}\u{2007}\u{2008}\u{2009}\u{200a}\u{200b}\u{200c}\u{200d}\u{2028}\u{2029}"
+  + "\u{202f}\u{205f}\u{2060}\u{3000}\u{feff}"
+
+type SpacePosition = Size where it < spaces.char_count()
+type Spaces = List<SpacePosition> where it.size <= 3
+
+// The spaces after a cell's value, and any quotes around both.
+data Padding { spaces: Spaces, is_quoted: Bool }
+
+fn Padding.pad(self, value: Str) -> Text {
+  var cell: Text = value
+  for at in @spaces { cell.push_char(spaces.char_list()[at]) }
+  if @is_quoted or cell.has('\r') or cell.has('\n') { "\"{cell}\"" } else { cell }
+}
+
+// The gravities are written as short as they can be, so some have fewer than three decimals.
+fn Layout.log(self, gravities: [Gravity]) -> Text {
+  rows = gravities.map(
+    gravity => @row(if gravity == 1 { "1.0" } else { gravity.text().without_trailing_zeros() })
+  )
+  ([copy @heading] + rows).join("\n") + "\n"
+}
+
+test "an empty row changes nothing, whatever its spaces and even at the very end" (
+  gravities: Gravities,
+  cells: [Padding; 3],
+) {
+  layout = each(Layout.all)
+  above = layout.log(gravities)
+  row = cells[..layout.heading.count(",") + 1].map(cell => cell.pad("")).join(",")
+  line_break = each("", "\n", "\r\n")
+  expect read_utc("{above}{row}{line_break}") == read_utc(above)
+}
+
+type Outcome = accepted(TankLog) | refused(BadLog)
+
+fn outcome_of(text: Str) -> Outcome {
+  :accepted(read_utc(text) catch e { return :refused(e) })
+}
+
+test "whatever a log ends in, a line break only changes the answer after a short gravity" (
+  gravities: Gravities,
+  padding: Padding,
+) {
+  value = each("1.01", "1.019", "10.1", "")
+  layout = each(Layout.all)
+  cell = padding.pad(value)
+  row = each(layout.row(cell), ",".repeat(layout.heading.count(",")) + cell)
+  text = layout.log(gravities) + row
+
+  // A row that has no time, or an unusual space beside its gravity, is refused either way.
+  finished = outcome_of("{text}\n")
+  if value == "1.01" and layout is :gravity_last | :after_other and finished is :accepted(log) {
+    expect log.readings.last() == Reading(60, 1.01)
+    refusal = refusal_of(() => read_utc(text))
+    expect refusal.line == gravities.size + 2 and refusal.message.contains("may be unfinished")
+  } else {
+    expect outcome_of(text) == finished
+  }
+}
