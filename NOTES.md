@@ -13,7 +13,8 @@
    is lost or added. With `--scale`, a temperature that's rounded to the controller's tenth counts
    as the same, and a remaining line that rounding would otherwise change stays in the tag's scale.
 6. A line or a log that can't be understood is refused, with the place of the mistake.
-7. A last reading that may have been cut short of its third decimal never ends a step.
+7. A last reading that may have been cut short of its third decimal never ends a step. A log is
+   refused as unfinished only if its very last cell is a gravity with fewer than three decimals.
 8. In a smoothed line, `SG<` or `SG<=` ends a step only at a reading that itself meets it, and only
    when more than half of that reading's window of three or more meet it.
 9. A row added to the end of the log never changes an earlier reading's smoothed SG.
@@ -25,6 +26,8 @@
     time has a form that the `time` column takes, whatever its year. It stands alone in a cell of
     several lines, with a comma, a CR, an LF or the cell's own quote on each side, apart from
     spaces.
+13. An empty row that's skipped when a line break follows it is also skipped at the very end of the
+    log.
 
 ## Other rules
 These are the rules that a user would notice, and that neither SPEC.md nor README.md gives.
@@ -42,6 +45,8 @@ These are the rules that a user would notice, and that neither SPEC.md nor READM
 ### Reading a log
 - A log is refused if a time goes backward, has no time of day, or was skipped by the clocks. So
   is one with two `time` or `sg` columns, or a row with more or fewer cells than the heading.
+- A row is empty, and is skipped, if its cells have only spaces. Those include no-break, zero-width
+  and other Unicode spaces, but in any other row, such a space in `time` or `sg` is refused.
 - A last reading that may be unfinished is refused whatever time is asked about, and even if it has
   quotes or spaces around it.
 - A gravity with an exponent has the decimals of the number written out. So `1e0` has none, and

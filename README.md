@@ -236,7 +236,8 @@ Each run that gives a remaining line checks it first:
 
 Tests check the rest, on written and generated cases:
 - A line, a log or a local time is read as what it means. That includes finding the log's first
-  time, keeping all of its readings, and filling in 0.001 and 36 hours as the limits of stability.
+  time, keeping all of its readings, skipping its empty rows, and filling in 0.001 and 36 hours as
+  the limits of stability.
 - A mistake is refused, with its place. That includes a last reading that may be unfinished,
   for which generated logs are cut off at every byte. It also includes a later step's `+4F`, a
   length like `1M`, a gravity with no decimals, and a row that's hidden in a quoted cell.

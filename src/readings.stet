@@ -140,8 +140,8 @@ fn read_time(cell: Str, local: Zone, previous: Minute, line: Int) -> Minute {
   time
 }
 
-// A row's `sg` cell, without the spaces around it. Every gravity needs one decimal, and one that
-// the log ends in needs three.
+// A row's `sg` cell, without the ASCII spaces around it, so an empty row's may still have others.
+// Every gravity needs one decimal, and one that the log ends in needs three.
 data GravityCell { text: Text, line: Int }
 
 // Reuses the text's memory, so that a long log needs no allocation for each row.
@@ -172,7 +172,7 @@ fn GravityCell.read(self) -> Gravity? {
 
 // If nothing follows the cell, a logger may be partway through it, as at 1.0 on its way to 1.052.
 fn GravityCell.refuse_if_unfinished(self) {
-  if not @text.is_empty() and @count_decimals() < 3 {
+  if units.read_gravity(@text) is not none and @count_decimals() < 3 {
     message = "this reading may be unfinished. A line break after it will make it count"
     fail BadLog { line: @line, message }
   }
